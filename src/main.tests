@@ -1,0 +1,71 @@
+// These tests run the real main on a simulated network and clock, so a wait takes no time and a
+// race can be repeated.
+import tasks
+import server/scenarios { checkpoint, close, send_sigterm, write_bytes }
+
+const welcome = "Welcome to Build Your Next Arm. What's your robot's name?\n"
+
+fn with_server(scenario: fn()) {
+  scenarios.run(main, settings: ["--listen", "127.0.0.1:8090"], scenario)
+}
+
+// Sends text on the named connection, which stays open, and returns what arrives within a second.
+fn send(connection: Str, text: Str) -> Text {
+  write_bytes(connection, text, 1s).bytes().utf8_lossy()
+}
+
+fn receive(connection: Str) -> Text { send(connection, "") }
+
+// Connects a player, on a connection that has the same name.
+fn enter(name: Str) {
+  expect send(name, "{name}\n").starts_with("{welcome}Hello, {name}.")
+}
+
+test "a name is held until its connection ends" with scenarios {
+  with_server(() => {
+    enter("ann")
+    expect send("other", "Ann\r\n") == "{welcome}No: that name is taken. Try another.\n"
+    close("ann")
+    expect receive("other") == ""
+    expect send("other", " Ann \r\n").starts_with("Hello, ann.")
+  })
+}
+
+test "a name is a few letters or digits" with scenarios {
+  with_server(() => {
+    expect receive("a") == welcome
+    for name in ["", "two words", "thirteenchars", "bell\u{7}", "zoë"] {
+      expect send("a", "{name}\n") == "No: a name is 1 to 12 letters or digits. Try another.\n"
+    }
+
+    expect send("a", "twelvechars2\n").starts_with("Hello, twelvechars2.")
+  })
+}
+
+test "of the players who ask for one name at once, one gets it" with scenarios {
+  with_server(() => {
+    replies = simulate(only: [], () => tasks.map_index(3, i => send("client-{i}", "ann\n")))
+    expect replies.count(reply => reply.contains("Hello, ann.")) == 1
+    expect replies.count(reply => reply.contains("that name is taken")) == 2
+  })
+}
+
+test "quit ends the connection" with scenarios {
+  with_server(() => {
+    enter("ann")
+    reply = write_bytes("ann", "quit\n", 1s)
+    expect reply.bytes() == "Goodbye.\n"
+    expect reply.is_closed()
+  })
+}
+
+test "a shutdown doesn't wait for an idle player" with scenarios {
+  with_server(() => {
+    enter("ann")
+    since = checkpoint()
+    send_sigterm()
+    expect since.exit_codes() == [0]
+    expect checkpoint().at - since.at < 1000
+    expect receive("ann") == "The workshop is closing. Goodbye.\n"
+  })
+}

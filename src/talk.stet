@@ -1,0 +1,75 @@
+// Handles one connection: it asks for a name, and then carries lines in and messages out.
+import net
+import shared_state
+import tasks
+import server/listener
+import ./workshop { Shared }
+
+const max_line_size = 256
+const max_name_size = 12
+
+pub const options: listener.Options = listener.Options {
+  idle_timeout: 1h,
+  shutdown_timeout: 4s,
+  files_per_connection: 0,
+  memory_per_connection: 64 << 10,
+  limits: tasks.Limits { cpu: :per_slice(10s), memory: 16 << 20 },
+}
+
+// However a connection ends, even in a panic, its Guest is dropped, and that runs the cleanup.
+unique type Guest { name: Text } cleanup see_out(name)
+
+fn see_out(name: Str) { shared_state.change(Shared, (shop, _) => shop.exit(name)) }
+
+pub fn handle_connection(edit connection: listener.Connection) {
+  guest = greet(edit connection)
+  name = guest.name
+  loop {
+    outbox = shared_state.change(Shared, (shop, _) => shop.take_outbox(name))
+    connection.send(outbox.text)
+    if outbox.is_last { return }
+
+    connection.mark_idle()
+    line = connection.read_line_or(
+      max_line_size,
+      workshop.output_for(name),
+      () => shared_state.read(Shared, shop => shop.has_output(name)),
+    ) else continue
+
+    if line == "quit" { return connection.send("Goodbye.\n") }
+    shared_state.change(Shared, (shop, tx) => shop.tell(edit tx, name, "No: I only know quit."))
+  }
+}
+
+fn greet(edit connection: listener.Connection) -> Guest {
+  connection.send("Welcome to Build Your Next Arm. What's your robot's name?\n")
+  loop {
+    connection.mark_idle()
+    name = connection.read_line(max_line_size).utf8_lossy().trim().lower_ascii()
+    if not is_name(name) {
+      connection.send("No: a name is 1 to {max_name_size} letters or digits. Try another.\n")
+    } else if shared_state.change(Shared, (shop, tx) => shop.enter(edit tx, name)) {
+      return Guest { name }
+    } else {
+      connection.send("No: that name is taken. Try another.\n")
+    }
+  }
+}
+
+// Other players see a name, so it mustn't be able to pass for a message or control their terminals.
+fn is_name(word: Str) -> Bool {
+  1 <= word.size <= max_name_size and word.bytes.all(byte => byte is 'a'..='z' | '0'..='9')
+}
+
+// The listener calls this whenever a connection ends, unless handle_connection returned normally.
+pub fn send_goodbye(socket: net.Conn, reason: listener.EndReason) {
+  message = match reason {
+    :full => "The workshop is full. Try again later.\n"
+    :idle => "You've been silent for too long. Goodbye.\n"
+    :too_long => "That line was too long. Goodbye.\n"
+    :draining => "The workshop is closing. Goodbye.\n"
+    :stopped(_) | :closed | :aborted => return
+  }
+
+  _ = Net.write(socket, message)
+}
