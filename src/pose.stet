@@ -1,0 +1,108 @@
+// How an arm's joints are set, and which squares it then covers.
+import ./arm { Arm, Part }
+import ./grid { Direction, Square }
+
+// Which way one part points, and how many squares it spans. A pose has a Span for each part of an
+// arm, from the shoulder to the tip.
+pub data Span { direction: Direction, length: Int }
+
+// What a player says for one joint: a direction for the shoulder or a hinge, or a slider's length.
+pub type Setting = point(Direction) | slide(Int)
+
+// The settings don't suit this arm's joints.
+pub data WrongSettings {}
+
+pub type Collision = edge | solid(Square) | own_arm(Square) | other_arm(Square)
+
+// Works out the pose from a setting for the shoulder, and one for each hinge and slider in order.
+pub fn of_settings(arm: Arm, settings: [Setting]) -> List<Span> fails WrongSettings {
+  // A rod can't stretch, and an arm can only bend at a hinge.
+  claim if succeeds { is_possible(arm.parts, result) }
+
+  some(:point(first)) = settings.first() else fail WrongSettings {}
+  var pose = List<Span>(), direction = first, used = 1
+  for at, part in arm.parts {
+    invariant is_possible(arm.parts[..at], pose)
+    invariant if pose.last() is some(previous) { previous.direction == direction }
+
+    var length = part.shortest
+    if part is :hinge | :slider {
+      match settings.get(used) {
+        some(:point(way)) if part is :hinge => direction = way
+        some(:slide(n)) if part is :slider and part.shortest <= n <= part.longest => length = n
+        else => fail WrongSettings {}
+      }
+
+      used += 1
+    }
+
+    pose.push(Span { direction, length })
+  }
+
+  if used != settings.size { fail WrongSettings {} }
+  pose
+}
+
+// Returns the squares that a pose covers, from the robot's stand to its gripper. `others` are the
+// squares that other robots' arms cover.
+pub fn trace(stand: Square, pose: [Span], others: [Square]) -> List<Square> fails Collision {
+  require every span in pose { span.length >= 0 }
+  claim if succeeds { follows(result, stand, pose) }
+  claim if succeeds {
+    every square in result[1..] { not square.is_solid() and not others.has(square) }
+  }
+
+  var path: List<Square> = [stand]
+  for at, span in pose {
+    invariant follows(path, stand, pose[..at])
+    invariant every square in path[1..] { not square.is_solid() and not others.has(square) }
+
+    extend(edit path, span, others)
+  }
+
+  path
+}
+
+// Adds the squares that one more part covers.
+pub fn extend(edit path: List<Square>, span: Span, others: [Square]) fails Collision {
+  require path.size > 0, span.length >= 0
+  claim if succeeds { path.size == (old path).size + span.length }
+  claim every at in 0..(old path).size { path[at] == (old path)[at] }
+  claim every at in (old path).size..path.size {
+    is_step(path[at - 1], span.direction, path[at])
+      and not path[at].is_solid()
+      and not others.has(path[at])
+  }
+
+  for _ in 0..span.length {
+    square = path[path.size - 1].neighbor(span.direction) else fail Collision.edge
+    if square.is_solid() { fail Collision.solid(square) }
+    if others.has(square) { fail Collision.other_arm(square) }
+    if path.has(square) { fail Collision.own_arm(square) }
+    path.push(square)
+  }
+}
+
+pub spec fn is_possible(parts: [Part], pose: [Span]) -> Bool {
+  pose.size == parts.size and every at in 0..parts.size {
+    parts[at].shortest <= pose[at].length <= parts[at].longest
+      and (at == 0 or parts[at] is :hinge or pose[at].direction == pose[at - 1].direction)
+  }
+}
+
+// Says that `path` starts at the stand, and then takes each step of the pose with none left out.
+pub spec fn follows(path: [Square], stand: Square, pose: [Span]) -> Bool {
+  path.size == 1 + steps(pose).size
+    and path[0] == stand
+    and every at, step in steps(pose) { is_step(path[at], step, path[at + 1]) }
+}
+
+spec fn is_step(from: Square, direction: Direction, to: Square) -> Bool {
+  to.column == from.column + direction.columns and to.row == from.row + direction.rows
+}
+
+// A pose as one direction for each square that it covers.
+spec fn steps(pose: [Span]) -> [Direction] {
+  last = pose.last() else return []
+  steps(pose[..pose.size - 1]) + range_list(0, last.length).map(_ => last.direction)
+}
