@@ -70,4 +70,6 @@ pub fn Square.prize(self) -> Prize? {
   }
 }
 
+pub fn Square.holds_parts(self) -> Bool { not @is_solid() and @prize() is none }
+
 fn Square.steps_from_center(self) -> Int { (@column - middle).abs() + (@row - middle).abs() }
