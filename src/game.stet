@@ -1,0 +1,148 @@
+// The rules of one game. A player is known here by their seat, which is an index into `robots`.
+import random
+import ./arm { Arm, Part }
+import ./grid { Side, Square }
+import ./layout
+import ./pose { Collision, Setting, WrongSettings }
+
+pub const min_robots = 2
+pub const max_robots = 4
+pub const rounds = 24
+
+pub data Robot {
+  name: Text,
+  side: Side,
+  arm: Arm,
+  turns_left: Size,  // At 0 the robot is out of the game.
+  tray: List<Part> = [],
+  covered: List<Square> = [],  // from beside its stand to its gripper, or nothing while it's folded
+}
+
+pub fn Robot.is_working(self) -> Bool { @turns_left > 0 }
+
+pub type Game {
+  pub readonly robots: List<Robot>,
+  pub readonly bench: Map<Square, Part>,
+  pub readonly round: Int = 1,
+  to_move: List<Size>,  // the seats that have yet to move in this round, in order
+}
+  // No arm ever crosses another.
+  claim are_apart(@robots)
+  // A robot whose arm has worn out never gets a turn.
+  claim every seat in @to_move { seat < @robots.size and @robots[seat].is_working() }
+  // Each part is in one place at a time: nothing that happens makes one or loses one.
+  claim every method {
+    every kind: Part { @total(kind) == (old self).total(kind) }
+  }
+
+spec fn are_apart(robots: [Robot]) -> Bool {
+  every a in 0..robots.size {
+    every b in 0..robots.size {
+      a == b or every square in robots[a].covered { not robots[b].covered.has(square) }
+    }
+  }
+}
+
+spec fn Game.total(self, kind: Part) -> Int {
+  number_of(kind, @bench.values())
+    + @robots.sum(robot => number_of(kind, robot.tray) + number_of(kind, robot.arm.parts))
+}
+
+spec fn number_of(kind: Part, parts: [Part]) -> Int { parts.count(part => part == kind) }
+
+pub type Refusal = not_your_turn | nothing_there(Square)
+
+// The first name moves first.
+pub fn Game.new(names: [Text], seed: u64) -> Game {
+  require min_robots <= names.size <= max_robots
+
+  var rng = random.new(seed)
+  sides: List<Side> = if names.size == 2 { [:bottom, :top] } else { copy Side.all }
+  starter = Arm.starter()
+  robots = List.filled_by(names.size, seat => Robot {
+    name: names[seat],
+    side: sides[seat],
+    arm: starter,
+    turns_left: starter.life(),
+  })
+
+  Game { bench: layout.strew(edit rng), to_move: working_seats(robots), robots }
+}
+
+// Returns the seat whose turn it is, or none once the game is over.
+pub fn Game.turn(self) -> Size? { @to_move.first() }
+
+// Returns the squares that the other robots' arms cover.
+pub fn Game.in_the_way_of(self, seat: Size) -> List<Square> {
+  claim every other, robot in @robots {
+    other == seat or every square in robot.covered { result.has(square) }
+  }
+
+  var squares = List<Square>()
+  for other, robot in @robots {
+    if other != seat { squares.extend(robot.covered) }
+  }
+
+  squares
+}
+
+// Sets the arm's joints and takes what's under its gripper. The arm stays there until its robot's
+// next turn.
+pub fn Game.pick_up(edit self, seat: Size, settings: [Setting]) -> Part
+    fails Refusal | WrongSettings | Collision {
+  claim if fails { identical(self, old self) }
+
+  if @turn() != seat { fail Refusal.not_your_turn }
+  robot = @robots[seat]
+  spans = pose.of_settings(robot.arm, settings)
+  path = pose.trace(robot.side.stand, spans, @in_the_way_of(seat))
+  tip = path[path.size - 1]
+  if not @bench.has(tip) { fail Refusal.nothing_there(tip) }
+  part = @bench.swap_remove(tip) else panic("it was just there")
+  @robots[seat].tray.push(part)
+  @robots[seat].covered = copy path[1..]
+  @end_turn(seat)
+  part
+}
+
+// Folds the arm and takes nothing. That wears it as much as any other turn.
+pub fn Game.pass(edit self, seat: Size) fails Refusal {
+  claim if fails { identical(self, old self) }
+
+  if @turn() != seat { fail Refusal.not_your_turn }
+  @robots[seat].covered = []
+  @end_turn(seat)
+}
+
+// Puts a robot out of the game at once, whoever's turn it is.
+pub fn Game.retire(edit self, seat: Size) {
+  @robots[seat].turns_left = 0
+  @robots[seat].covered = []
+  @to_move.retain(other => other != seat)
+  @begin_round_if_due()
+}
+
+fn Game.end_turn(edit self, seat: Size) {
+  if @robots[seat].turns_left == 1 { return @retire(seat) }
+  @robots[seat].turns_left -= 1
+  @to_move.retain(other => other != seat)
+  @begin_round_if_due()
+}
+
+fn Game.begin_round_if_due(edit self) {
+  if @to_move.is_empty() and @round < rounds and @robots.any(robot => robot.is_working()) {
+    @round += 1
+    @to_move = working_seats(@robots)
+  }
+}
+
+fn working_seats(robots: [Robot]) -> List<Size> {
+  claim every seat in result { seat < robots.size and robots[seat].is_working() }
+
+  var seats = List<Size>()
+  for seat, robot in robots {
+    if robot.is_working() { seats.push(seat) }
+  }
+
+  seats
+}

@@ -1,0 +1,94 @@
+fn square(name: Str) -> Square { Square.parse(name) else panic("not a square") }
+
+// Returns a game whose bench holds only these parts. Seat 0 is at the bottom, and seat 1 is at the
+// top of a game for two, or else on the left.
+fn game_with(robot_count: Size, parts: [(Str, Part)]) -> Game {
+  names: List<Text> = ["ann", "bob", "cy", "dee"]
+  var game = Game.new(names[..robot_count], 1)
+  game.bench = Map.of(parts, ((name, part)) => (square(name), part))
+  game
+}
+
+// With these, the starting arm at the bottom ends on c9, and so does the one on the left.
+const bottom_to_c9: List<Setting> = [:point(:left), :slide(3), :point(:up)]
+const left_to_c9: List<Setting> = [:point(:down), :slide(3), :point(:right)]
+
+fn Game.pass_turns(edit self, count: Int) {
+  for _ in 0..count { @pass(@turn() else panic("the game is over")) }
+}
+
+test "two robots face each other" {
+  expect game_with(2, []).robots.map(robot => robot.side.name) == ["bottom", "top"]
+  expect game_with(3, []).robots.map(robot => robot.side.name) == ["bottom", "left", "top"]
+}
+
+test "a robot takes the part that its arm ends on, and none that it passes over" {
+  var game = game_with(2, [("c9", :rod3), ("c10", :hinge), ("c8", :gripper)])
+  expect game.pick_up(0, bottom_to_c9) == :rod3
+  expect game.robots[0].tray == [:rod3]
+  expect game.bench == Map.of_pairs([(square("c10"), Part.hinge), (square("c8"), Part.gripper)])
+  expect game.turn() == 1
+}
+
+test "a square that's one short or one over is no good" {
+  var game = game_with(2, [("c10", :hinge), ("c8", :gripper)])
+  expect game.pick_up(0, bottom_to_c9) fails Refusal.nothing_there(_)
+  expect game.turn() == 0
+}
+
+test "nobody moves out of turn" {
+  var game = game_with(3, [("c9", :rod3)])
+  expect game.pick_up(1, left_to_c9) fails Refusal.not_your_turn
+  expect game.pass(2) fails Refusal.not_your_turn
+}
+
+test "an arm is in the way until its robot moves again" {
+  var game = game_with(3, [("c8", :rod3), ("c9", :rod1), ("c10", :hinge)])
+  game.robots[0].arm = Arm.assemble([:slider, :hinge, :rod3, :gripper])
+  _ = game.pick_up(0, bottom_to_c9)
+  expect game.pick_up(1, left_to_c9) fails Collision.other_arm(_)
+  game.pass_turns(3)
+  expect game.pick_up(1, left_to_c9) == :rod1
+}
+
+test "a robot's last pose isn't in its own way" {
+  var game = game_with(2, [("c9", :rod3), ("d9", :hinge)])
+  _ = game.pick_up(0, bottom_to_c9)
+  game.pass(1)
+  expect game.pick_up(0, [:point(:left), :slide(2), :point(:up)]) == :hinge
+}
+
+test "an arm makes its last move, and then it's out of the game and out of the way" {
+  var game = game_with(2, [("c9", :rod3)])
+  game.robots[1].turns_left = 12
+  game.pass_turns(18)
+  expect game.pick_up(0, bottom_to_c9) == :rod3
+  expect not game.robots[0].is_working() and game.in_the_way_of(1).is_empty()
+  game.pass(1)
+  expect game.turn() == 1 and game.round == 11
+  expect game.pass(0) fails Refusal.not_your_turn
+}
+
+test "the game ends when every robot is out" {
+  var game = game_with(4, [])
+  game.pass_turns(40)
+  expect game.turn() is none and game.round == 10
+}
+
+test "the game ends after the last round" {
+  var game = game_with(2, [])
+  game.robots[0].turns_left = 99
+  game.pass_turns(24 + 10)
+  expect game.turn() is none and game.round == 24
+}
+
+test "a robot that retires is skipped" {
+  var game = game_with(4, [])
+  game.retire(1)
+  expect game.turn() == 0
+  game.retire(0)
+  expect game.turn() == 2
+  game.pass(2)
+  game.retire(3)
+  expect game.turn() == 2 and game.round == 2
+}
