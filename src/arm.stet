@@ -27,6 +27,7 @@ pub fn Part.is_segment(self) -> Bool { @longest > 0 }
 pub type Arm { pub readonly parts: List<Part> }
   // Every arm ends in a gripper, however it was made.
   claim @parts.last() == :gripper
+  claim @parts.size <= max_parts
 
 pub type Flaw = no_gripper | gripper_before_tip | no_segment | idle_hinge | too_many_parts
 

@@ -1,6 +1,6 @@
 // The rules of one game. A player is known here by their seat, which is an index into `robots`.
 import random
-import ./arm { Arm, Part }
+import ./arm { Arm, Flaw, Part }
 import ./grid { Side, Square }
 import ./layout
 import ./pose { Collision, Setting, WrongSettings }
@@ -23,6 +23,7 @@ pub fn Robot.is_working(self) -> Bool { @turns_left > 0 }
 pub type Game {
   pub readonly robots: List<Robot>,
   pub readonly bench: Map<Square, Part>,
+  scrap: List<Part> = [],  // the parts of arms that have been replaced
   pub readonly round: Int = 1,
   to_move: List<Size>,  // the seats that have yet to move in this round, in order
 }
@@ -45,12 +46,13 @@ spec fn are_apart(robots: [Robot]) -> Bool {
 
 spec fn Game.total(self, kind: Part) -> Int {
   number_of(kind, @bench.values())
+    + number_of(kind, @scrap)
     + @robots.sum(robot => number_of(kind, robot.tray) + number_of(kind, robot.arm.parts))
 }
 
 spec fn number_of(kind: Part, parts: [Part]) -> Int { parts.count(part => part == kind) }
 
-pub type Refusal = not_your_turn | nothing_there(Square)
+pub type Refusal = not_your_turn | nothing_there(Square) | not_in_tray(Part)
 
 // The first name moves first.
 pub fn Game.new(names: [Text], seed: u64) -> Game {
@@ -103,6 +105,63 @@ pub fn Game.pick_up(edit self, seat: Size, settings: [Setting]) -> Part
   @robots[seat].covered = copy path[1..]
   @end_turn(seat)
   part
+}
+
+// Returns the arm that these parts from the robot's tray would make, without fitting it.
+pub fn Robot.plan(self, parts: [Part]) -> Arm fails Refusal | Flaw {
+  claim if succeeds { result.parts == parts }
+
+  planned = Arm.assemble(parts)
+  _ = without(@tray, parts)
+  planned
+}
+
+// Replaces the robot's arm with one that's assembled from its tray. It's still its turn afterward.
+pub fn Game.fit(edit self, seat: Size, parts: [Part]) fails Refusal | Flaw {
+  claim if fails { identical(self, old self) }
+  claim if not parts.has(:gripper) { fails }
+
+  // It's fitted on the robot's own turn, and so before the old arm has worn out.
+  claim if succeeds {
+    (old self).turn() == seat and (old @robots)[seat].is_working()
+  }
+
+  // The new arm is made of those parts, and they all come out of the robot's own tray.
+  claim if succeeds { @robots[seat].arm.parts == parts }
+  claim if succeeds {
+    every kind: Part {
+      number_of(kind, @robots[seat].tray) + number_of(kind, parts)
+        == number_of(kind, (old @robots)[seat].tray)
+    }
+  }
+
+  if @turn() != seat { fail Refusal.not_your_turn }
+  robot = @robots[seat]
+  replacement = Arm.assemble(parts)
+  tray = without(robot.tray, parts)
+  @scrap.extend(robot.arm.parts)
+  @robots[seat] = Robot {
+    ..robot,
+    arm: replacement,
+    turns_left: replacement.life(),
+    tray,
+    covered: [],
+  }
+}
+
+fn without(tray: [Part], parts: [Part]) -> List<Part> fails Refusal {
+  claim if succeeds {
+    every kind: Part {
+      number_of(kind, result) + number_of(kind, parts) == number_of(kind, tray)
+    }
+  }
+
+  var left = copy tray
+  for part in parts {
+    _ = left.remove(left.find(part) else fail Refusal.not_in_tray(part))
+  }
+
+  left
 }
 
 // Folds the arm and takes nothing. That wears it as much as any other turn.

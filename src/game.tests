@@ -92,3 +92,44 @@ test "a robot that retires is skipped" {
   game.retire(3)
   expect game.turn() == 2 and game.round == 2
 }
+
+test "a replacement comes from the tray, and the old arm is scrapped" {
+  var game = game_with(2, [("c9", :hinge), ("b11", :rod1)])
+  _ = game.pick_up(0, bottom_to_c9)
+  game.pass(1)
+  game.robots[0].tray.extend([:gripper, :rod4, :gripper])
+  game.fit(0, [:rod4, :gripper])
+  expect game.robots[0].tray == [:hinge, :gripper]
+  expect game.robots[0].turns_left == 12 and game.robots[0].covered.is_empty()
+  expect game.scrap == Arm.starter().parts
+
+  // The new arm moves in the same turn, and has its own joints.
+  expect game.pick_up(0, bottom_to_c9) fails WrongSettings {}
+  expect game.pick_up(0, [:point(:left)]) == :rod1
+}
+
+test "a replacement needs a gripper, and the old arm's won't do" {
+  var game = game_with(2, [])
+  game.robots[0].tray = [:rod2, :rod3]
+  expect game.fit(0, [:rod2, :rod3]) fails Flaw.no_gripper
+  expect game.fit(0, [:rod2, :gripper]) fails Refusal.not_in_tray(:gripper)
+}
+
+test "one part can't be used twice in an arm" {
+  var game = game_with(2, [])
+  game.robots[0].tray = [:rod2, :gripper]
+  expect game.fit(0, [:rod2, :rod2, :gripper]) fails Refusal.not_in_tray(:rod2)
+  expect game.robots[0].plan([:rod2, :rod2, :gripper]) fails Refusal.not_in_tray(:rod2)
+  expect game.robots[0].plan([:rod2, :gripper]).life() == 12
+}
+
+test "a replacement can be fitted on the old arm's last turn, and no later" {
+  var game = game_with(2, [])
+  for edit robot in game.robots { robot.tray = [:rod2, :gripper] }
+  game.pass_turns(19)
+  expect game.robots[1].turns_left == 1
+  game.fit(1, [:rod2, :gripper])
+  game.pass(1)
+  expect game.fit(0, [:rod2, :gripper]) fails Refusal.not_your_turn
+  expect game.turn() == 1
+}
