@@ -1,7 +1,7 @@
 // The rules of one game. A player is known here by their seat, which is an index into `robots`.
 import random
 import ./arm { Arm, Flaw, Part }
-import ./grid { Side, Square }
+import ./grid { Prize, Side, Square }
 import ./layout
 import ./pose { Collision, Setting, WrongSettings }
 
@@ -14,6 +14,7 @@ pub data Robot {
   side: Side,
   arm: Arm,
   turns_left: Size,  // At 0 the robot is out of the game.
+  points: Int = 0,
   tray: List<Part> = [],
   covered: List<Square> = [],  // from beside its stand to its gripper, or nothing while it's folded
 }
@@ -23,6 +24,7 @@ pub fn Robot.is_working(self) -> Bool { @turns_left > 0 }
 pub type Game {
   pub readonly robots: List<Robot>,
   pub readonly bench: Map<Square, Part>,
+  pub readonly prizes: Map<Square, Prize>,
   scrap: List<Part> = [],  // the parts of arms that have been replaced
   pub readonly round: Int = 1,
   to_move: List<Size>,  // the seats that have yet to move in this round, in order
@@ -52,6 +54,7 @@ spec fn Game.total(self, kind: Part) -> Int {
 
 spec fn number_of(kind: Part, parts: [Part]) -> Int { parts.count(part => part == kind) }
 
+pub type Haul = part(Part) | prize(Prize, points: Int)
 pub type Refusal = not_your_turn | nothing_there(Square) | not_in_tray(Part)
 
 // The first name moves first.
@@ -68,11 +71,28 @@ pub fn Game.new(names: [Text], seed: u64) -> Game {
     turns_left: starter.life(),
   })
 
-  Game { bench: layout.strew(edit rng), to_move: working_seats(robots), robots }
+  Game {
+    bench: layout.strew(edit rng),
+    prizes: layout.prizes(),
+    to_move: working_seats(robots),
+    robots,
+  }
 }
 
 // Returns the seat whose turn it is, or none once the game is over.
 pub fn Game.turn(self) -> Size? { @to_move.first() }
+
+// Returns what a gripper that ends on this square would take.
+pub fn Game.haul_at(self, square: Square) -> Haul? {
+  if @bench.get(square) is some(part) { return :part(part) }
+  prize = try @prizes.get(square)
+  :prize(prize, prize.points)
+}
+
+// Returns the robots that have the most points, unless nobody has any.
+pub fn Game.leaders(self) -> List<Robot> {
+  @robots.filter(robot => robot.points > 0 and @robots.all(other => other.points <= robot.points))
+}
 
 // Returns the squares that the other robots' arms cover.
 pub fn Game.in_the_way_of(self, seat: Size) -> List<Square> {
@@ -90,21 +110,70 @@ pub fn Game.in_the_way_of(self, seat: Size) -> List<Square> {
 
 // Sets the arm's joints and takes what's under its gripper. The arm stays there until its robot's
 // next turn.
-pub fn Game.pick_up(edit self, seat: Size, settings: [Setting]) -> Part
+pub fn Game.pick_up(edit self, seat: Size, settings: [Setting]) -> Haul
     fails Refusal | WrongSettings | Collision {
   claim if fails { identical(self, old self) }
+  claim if succeeds {
+    (old self).turn() == seat and (old @robots)[seat].is_working()
+  }
+
+  // What's taken lay on the square where the arm ends.
+  claim if succeeds {
+    path = (old self).path_for(seat, settings)
+    tip = path[path.size - 1]
+    match result {
+      :part(part) => (old @bench).get(tip) == part
+      :prize(prize, _) => (old @prizes).get(tip) == prize
+    }
+  }
+
+  // The robot gets that one thing, and its arm wears by a turn.
+  claim if succeeds {
+    was = (old @robots)[seat]
+    now = @robots[seat]
+    now.turns_left == was.turns_left - 1 and match result {
+      :part(part) => now.tray == was.tray + [part] and now.points == was.points
+      :prize(_, points) => now.tray == was.tray and now.points == was.points + points
+    }
+  }
 
   if @turn() != seat { fail Refusal.not_your_turn }
-  robot = @robots[seat]
-  spans = pose.of_settings(robot.arm, settings)
-  path = pose.trace(robot.side.stand, spans, @in_the_way_of(seat))
+  path = @path_for(seat, settings)
   tip = path[path.size - 1]
-  if not @bench.has(tip) { fail Refusal.nothing_there(tip) }
-  part = @bench.swap_remove(tip) else panic("it was just there")
-  @robots[seat].tray.push(part)
+  haul = @haul_at(tip) else fail Refusal.nothing_there(tip)
+  match haul {
+    :part(part) => {
+      _ = @bench.swap_remove(tip)
+      @robots[seat].tray.push(part)
+    }
+    :prize(_, points) => {
+      _ = @prizes.swap_remove(tip)
+      @robots[seat].points += points
+    }
+  }
+
   @robots[seat].covered = copy path[1..]
   @end_turn(seat)
-  part
+  haul
+}
+
+// Returns the squares from a robot's stand to its gripper, if its joints were set this way.
+fn Game.path_for(self, seat: Size, settings: [Setting]) -> List<Square>
+    fails WrongSettings | Collision {
+  // The path is that of the robot's present arm, and none of it is under another.
+  claim if succeeds {
+    robot = @robots[seat]
+    pose.follows(result, robot.side.stand, pose.of_settings(robot.arm, settings))
+  }
+
+  claim if succeeds {
+    every other, robot in @robots {
+      other == seat or every square in result[1..] { not robot.covered.has(square) }
+    }
+  }
+
+  robot = @robots[seat]
+  pose.trace(robot.side.stand, pose.of_settings(robot.arm, settings), @in_the_way_of(seat))
 }
 
 // Returns the arm that these parts from the robot's tray would make, without fitting it.

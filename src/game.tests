@@ -24,7 +24,7 @@ test "two robots face each other" {
 
 test "a robot takes the part that its arm ends on, and none that it passes over" {
   var game = game_with(2, [("c9", :rod3), ("c10", :hinge), ("c8", :gripper)])
-  expect game.pick_up(0, bottom_to_c9) == :rod3
+  expect game.pick_up(0, bottom_to_c9) == :part(:rod3)
   expect game.robots[0].tray == [:rod3]
   expect game.bench == Map.of_pairs([(square("c10"), Part.hinge), (square("c8"), Part.gripper)])
   expect game.turn() == 1
@@ -48,21 +48,21 @@ test "an arm is in the way until its robot moves again" {
   _ = game.pick_up(0, bottom_to_c9)
   expect game.pick_up(1, left_to_c9) fails Collision.other_arm(_)
   game.pass_turns(3)
-  expect game.pick_up(1, left_to_c9) == :rod1
+  expect game.pick_up(1, left_to_c9) == :part(:rod1)
 }
 
 test "a robot's last pose isn't in its own way" {
   var game = game_with(2, [("c9", :rod3), ("d9", :hinge)])
   _ = game.pick_up(0, bottom_to_c9)
   game.pass(1)
-  expect game.pick_up(0, [:point(:left), :slide(2), :point(:up)]) == :hinge
+  expect game.pick_up(0, [:point(:left), :slide(2), :point(:up)]) == :part(:hinge)
 }
 
 test "an arm makes its last move, and then it's out of the game and out of the way" {
   var game = game_with(2, [("c9", :rod3)])
   game.robots[1].turns_left = 12
   game.pass_turns(18)
-  expect game.pick_up(0, bottom_to_c9) == :rod3
+  expect game.pick_up(0, bottom_to_c9) == :part(:rod3)
   expect not game.robots[0].is_working() and game.in_the_way_of(1).is_empty()
   game.pass(1)
   expect game.turn() == 1 and game.round == 11
@@ -105,7 +105,7 @@ test "a replacement comes from the tray, and the old arm is scrapped" {
 
   // The new arm moves in the same turn, and has its own joints.
   expect game.pick_up(0, bottom_to_c9) fails WrongSettings {}
-  expect game.pick_up(0, [:point(:left)]) == :rod1
+  expect game.pick_up(0, [:point(:left)]) == :part(:rod1)
 }
 
 test "a replacement needs a gripper, and the old arm's won't do" {
@@ -132,4 +132,36 @@ test "a replacement can be fitted on the old arm's last turn, and no later" {
   game.pass(1)
   expect game.fit(0, [:rod2, :gripper]) fails Refusal.not_your_turn
   expect game.turn() == 1
+}
+
+// With these, `Game.give_long_arm` ends on the bronze at e7.
+const bottom_to_e7: List<Setting> = [:point(:left), :point(:up)]
+
+fn Game.give_long_arm(edit self, seat: Size) {
+  @robots[seat].arm = Arm.assemble([:rod1, :hinge, :rod4, :gripper])
+  @robots[seat].turns_left = 99
+}
+
+test "a prize is won once, and doesn't go in the tray" {
+  var game = game_with(2, [])
+  game.give_long_arm(0)
+  expect game.pick_up(0, bottom_to_e7) == :prize(:bronze, 2)
+  expect game.robots[0].points == 2 and game.robots[0].tray.is_empty()
+  game.pass(1)
+  expect game.pick_up(0, bottom_to_e7) fails Refusal.nothing_there(_)
+}
+
+test "the gold takes two bends" {
+  var game = game_with(2, [])
+  game.robots[0].arm = Arm.assemble([:rod2, :rod3, :gripper])
+  expect game.pick_up(0, [:point(:up)]) fails Collision.solid(_)
+  game.robots[0].arm = Arm.assemble([:rod1, :hinge, :rod2, :rod3, :hinge, :rod1, :gripper])
+  expect game.pick_up(0, [:point(:left), :point(:up), :point(:right)]) == :prize(:gold, 7)
+}
+
+test "robots that tie share the lead, unless it's with nothing" {
+  var game = game_with(3, [])
+  expect game.leaders().is_empty()
+  for seat, points in [5, 2, 5] { game.robots[seat].points = points }
+  expect game.leaders().map(robot => robot.name) == ["ann", "cy"]
 }

@@ -1,7 +1,7 @@
-// Strews the bench with parts for a new game.
+// Strews the bench with parts and prizes.
 import random { Rng }
 import ./arm { Arm, Part }
-import ./grid { Side, Square }
+import ./grid { Prize, Side, Square }
 import ./reach
 
 // How many of each part lie in each quarter of the bench.
@@ -13,6 +13,10 @@ table supply(part: Part) -> Int {
   :slider  => 5
   :hinge   => 5
   :gripper => 4
+}
+
+pub fn prizes() -> Map<Square, Prize> {
+  Map.of_pairs(grid.squares.filter_map(square => (square, try square.prize())))
 }
 
 // The four quarters are alike, so no side is better than another.
