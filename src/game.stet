@@ -1,5 +1,5 @@
 // The rules of one game. A player is known here by their seat, which is an index into `robots`.
-import random
+import random { Rng }
 import ./arm { Arm, Flaw, Part }
 import ./grid { Prize, Side, Square }
 import ./layout
@@ -7,7 +7,9 @@ import ./pose { Collision, Setting, WrongSettings }
 
 pub const min_robots = 2
 pub const max_robots = 4
-pub const rounds = 24
+pub const rounds_per_shift = 8
+pub const shifts = 3
+pub const rounds = shifts * rounds_per_shift
 
 pub data Robot {
   name: Text,
@@ -25,9 +27,11 @@ pub type Game {
   pub readonly robots: List<Robot>,
   pub readonly bench: Map<Square, Part>,
   pub readonly prizes: Map<Square, Prize>,
-  scrap: List<Part> = [],  // the parts of arms that have been replaced
+  scrap: List<Part> = [],  // the parts of arms that were replaced in this shift
   pub readonly round: Int = 1,
   to_move: List<Size>,  // the seats that have yet to move in this round, in order
+  order: List<Size>,    // every seat, in the order of play for this shift
+  rng: Rng,
 }
   // No arm ever crosses another.
   claim are_apart(@robots)
@@ -71,13 +75,15 @@ pub fn Game.new(names: [Text], seed: u64) -> Game {
     turns_left: starter.life(),
   })
 
-  Game {
-    bench: layout.strew(edit rng),
-    prizes: layout.prizes(),
-    to_move: working_seats(robots),
-    robots,
-  }
+  bench = layout.strew(edit rng)
+  order = List.filled_by(names.size, seat => Size(seat))
+  Game { bench, prizes: layout.prizes(), to_move: working_seats(robots, order), robots, order, rng }
 }
+
+pub fn Game.shift(self) -> Int { @round.ceil_div(rounds_per_shift) }
+
+// Prizes grow with each shift, so that it pays to keep building arms.
+pub fn Game.worth(self, prize: Prize) -> Int { prize.points * @shift() }
 
 // Returns the seat whose turn it is, or none once the game is over.
 pub fn Game.turn(self) -> Size? { @to_move.first() }
@@ -86,7 +92,7 @@ pub fn Game.turn(self) -> Size? { @to_move.first() }
 pub fn Game.haul_at(self, square: Square) -> Haul? {
   if @bench.get(square) is some(part) { return :part(part) }
   prize = try @prizes.get(square)
-  :prize(prize, prize.points)
+  :prize(prize, @worth(prize))
 }
 
 // Returns the robots that have the most points, unless nobody has any.
@@ -258,18 +264,35 @@ fn Game.end_turn(edit self, seat: Size) {
 }
 
 fn Game.begin_round_if_due(edit self) {
-  if @to_move.is_empty() and @round < rounds and @robots.any(robot => robot.is_working()) {
-    @round += 1
-    @to_move = working_seats(@robots)
+  if @shift() == shifts and @prizes.is_empty() {
+    return @to_move.clear()  // There's nothing left to play for.
+  }
+
+  if not @to_move.is_empty() or @round == rounds { return }
+  if not @robots.any(robot => robot.is_working()) { return }
+  if @round % rounds_per_shift == 0 { @restock() }
+  @round += 1
+  @to_move = working_seats(@robots, @order)
+}
+
+// Gets ready for a new shift. Whoever is furthest behind has the first pick of its prizes, and
+// robots that are tied swap places.
+fn Game.restock(edit self) {
+  @prizes = layout.prizes()
+  @order = @order.reversed().sorted_by(seat => @robots[seat].points)
+  var squares = grid.squares.filter(square => square.holds_parts())
+  @rng.shuffle(edit squares)
+  for square in squares {
+    if not @bench.has(square) { @bench[square] = @scrap.pop() else break }
   }
 }
 
-fn working_seats(robots: [Robot]) -> List<Size> {
+fn working_seats(robots: [Robot], order: [Size]) -> List<Size> {
   claim every seat in result { seat < robots.size and robots[seat].is_working() }
 
   var seats = List<Size>()
-  for seat, robot in robots {
-    if robot.is_working() { seats.push(seat) }
+  for seat in order {
+    if robots[seat].is_working() { seats.push(seat) }
   }
 
   seats

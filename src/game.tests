@@ -61,10 +61,9 @@ test "a robot's last pose isn't in its own way" {
 test "an arm makes its last move, and then it's out of the game and out of the way" {
   var game = game_with(2, [("c9", :rod3)])
   game.robots[1].turns_left = 12
-  game.pass_turns(18)
+  game.pass_turns(19)
   expect game.pick_up(0, bottom_to_c9) == :part(:rod3)
   expect not game.robots[0].is_working() and game.in_the_way_of(1).is_empty()
-  game.pass(1)
   expect game.turn() == 1 and game.round == 11
   expect game.pass(0) fails Refusal.not_your_turn
 }
@@ -127,11 +126,11 @@ test "a replacement can be fitted on the old arm's last turn, and no later" {
   var game = game_with(2, [])
   for edit robot in game.robots { robot.tray = [:rod2, :gripper] }
   game.pass_turns(19)
-  expect game.robots[1].turns_left == 1
-  game.fit(1, [:rod2, :gripper])
-  game.pass(1)
-  expect game.fit(0, [:rod2, :gripper]) fails Refusal.not_your_turn
-  expect game.turn() == 1
+  expect game.robots[0].turns_left == 1
+  game.fit(0, [:rod2, :gripper])
+  game.pass(0)
+  expect game.fit(1, [:rod2, :gripper]) fails Refusal.not_your_turn
+  expect game.turn() == 0
 }
 
 // With these, `Game.give_long_arm` ends on the bronze at e7.
@@ -164,4 +163,38 @@ test "robots that tie share the lead, unless it's with nothing" {
   expect game.leaders().is_empty()
   for seat, points in [5, 2, 5] { game.robots[seat].points = points }
   expect game.leaders().map(robot => robot.name) == ["ann", "cy"]
+}
+
+test "a new shift brings back the prizes, worth more, and the trailing robot goes first" {
+  var game = game_with(3, [])
+  game.give_long_arm(0)
+  _ = game.pick_up(0, bottom_to_e7)
+  game.pass_turns(22)
+  expect game.shift() == 1 and game.prizes.size == 8
+  game.pass_turns(1)
+  expect game.shift() == 2 and game.prizes.size == 9
+  expect game.to_move == [2, 1, 0]
+  game.pass_turns(2)
+  expect game.pick_up(0, bottom_to_e7) == :prize(:bronze, 4)
+}
+
+test "scrapped arms go back on the bench at the next shift" {
+  var game = game_with(2, [("c9", :rod4)])
+  game.robots[0].tray = [:rod1, :gripper]
+  game.fit(0, [:rod1, :gripper])
+  game.pass_turns(15)
+  expect game.bench.size == 1
+  game.pass_turns(1)
+  expect game.bench.values().map(part => part.symbol).sorted() == ["2", "4", "G", "H", "S"]
+  expect game.bench.all((place, _) => place.holds_parts())
+  expect game.scrap.is_empty()
+}
+
+test "taking the last prize ends the game, but only in the last shift" {
+  var game = game_with(2, [])
+  game.give_long_arm(0)
+  game.round = each(16, 17)
+  game.prizes.retain((place, _) => place == square("e7"))
+  _ = game.pick_up(0, bottom_to_e7)
+  expect game.turn() == if game.round == 16 { some(1) } else { none }
 }
