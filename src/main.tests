@@ -69,3 +69,47 @@ test "a shutdown doesn't wait for an idle player" with scenarios {
     expect receive("ann") == "The workshop is closing. Goodbye.\n"
   })
 }
+
+// Brings these players to a bench, and reads all that they've been sent.
+fn gather(bench: Str, names: [Str]) {
+  for name in names {
+    enter(name)
+    _ = send(name, "join {bench}\n")
+  }
+
+  for name in names { _ = receive(name) }
+}
+
+test "players hear who comes and goes at their own bench" with scenarios {
+  with_server(() => {
+    gather("oak", ["ann"])
+    gather("elm", ["cy"])
+    enter("bob")
+    expect send("bob", "join oak\n") == "bob joins bench oak. Here now: ann, bob.\n"
+    expect send("bob", "join elm\n") == "No: you're at bench oak. Type leave first.\n"
+    expect send("cy", "benches\n") == "elm: cy\noak: ann, bob\n"
+    close("bob")
+    expect receive("ann") == "bob joins bench oak. Here now: ann, bob.\nbob leaves bench oak.\n"
+    expect send("ann", "leave\nbenches\n") == "ann leaves bench oak.\nelm: cy\n"
+    expect send("ann", "leave\n") == "No: you aren't at a bench. Type join NAME.\n"
+  })
+}
+
+test "of the players who join a bench at once, four get in" with scenarios {
+  with_server(() => {
+    replies = simulate(only: [], () => tasks.map_index(6, i => send("p{i}", "p{i}\njoin oak\n")))
+    expect replies.count(reply => reply.contains("joins bench oak")) == 4
+    expect replies.count(reply => reply.ends_with("No: that bench is full.\n")) == 2
+  })
+}
+
+test "a typing mistake keeps the connection, and an endless line doesn't" with scenarios {
+  with_server(() => {
+    enter("ann")
+    expect send("ann", "\n  \njion oak\n") == "No: that isn't a command. Type help for a list.\n"
+    expect send("ann", "help\n").contains("join NAME")
+    reply = write_bytes("ann", "x".repeat(300), 1s)
+    expect reply.bytes() == "That line was too long. Goodbye.\n"
+    expect reply.is_closed()
+  })
+}

@@ -3,10 +3,10 @@ import net
 import shared_state
 import tasks
 import server/listener
+import ./command
 import ./workshop { Shared }
 
 const max_line_size = 256
-const max_name_size = 12
 
 pub const options: listener.Options = listener.Options {
   idle_timeout: 1h,
@@ -19,7 +19,9 @@ pub const options: listener.Options = listener.Options {
 // However a connection ends, even in a panic, its Guest is dropped, and that runs the cleanup.
 unique type Guest { name: Text } cleanup see_out(name)
 
-fn see_out(name: Str) { shared_state.change(Shared, (shop, _) => shop.exit(name)) }
+fn see_out(name: Str) {
+  shared_state.change(Shared, (shop, tx) => shop.exit(edit tx, name))
+}
 
 pub fn handle_connection(edit connection: listener.Connection) {
   guest = greet(edit connection)
@@ -36,8 +38,19 @@ pub fn handle_connection(edit connection: listener.Connection) {
       () => shared_state.read(Shared, shop => shop.has_output(name)),
     ) else continue
 
-    if line == "quit" { return connection.send("Goodbye.\n") }
-    shared_state.change(Shared, (shop, tx) => shop.tell(edit tx, name, "No: I only know quit."))
+    if not line.trim().is_empty() { answer(name, line.utf8_lossy()) }
+  }
+}
+
+// A command that's refused changes nothing, since its draft of the state is dropped.
+fn answer(name: Str, line: Str) {
+  shared_state.change(Shared, (shop, tx) => shop.run(edit tx, name, command.parse(line))) catch e {
+    reason = match e {
+      command.Unreadable(unreadable) => unreadable.advice
+      workshop.Refused(refused) => refused.reason
+    }
+
+    shared_state.change(Shared, (shop, tx) => shop.tell(edit tx, name, "No: {reason}."))
   }
 }
 
@@ -46,19 +59,14 @@ fn greet(edit connection: listener.Connection) -> Guest {
   loop {
     connection.mark_idle()
     name = connection.read_line(max_line_size).utf8_lossy().trim().lower_ascii()
-    if not is_name(name) {
-      connection.send("No: a name is 1 to {max_name_size} letters or digits. Try another.\n")
+    if not command.is_name(name) {
+      connection.send("No: {command.name_rule}. Try another.\n")
     } else if shared_state.change(Shared, (shop, tx) => shop.enter(edit tx, name)) {
       return Guest { name }
     } else {
       connection.send("No: that name is taken. Try another.\n")
     }
   }
-}
-
-// Other players see a name, so it mustn't be able to pass for a message or control their terminals.
-fn is_name(word: Str) -> Bool {
-  1 <= word.size <= max_name_size and word.bytes.all(byte => byte is 'a'..='z' | '0'..='9')
 }
 
 // The listener calls this whenever a connection ends, unless handle_connection returned normally.

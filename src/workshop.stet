@@ -2,10 +2,13 @@
 // state stays as it was and the other connections carry on.
 import shared_state { SharedState, Table, Tx, Visitor }
 import tasks
+import ./command { Command }
+import ./game
 
 // A player who falls further behind than this is disconnected.
 const max_outbox_size = 256 << 10
 
+const max_benches_listed = 50
 const output_added = tasks.Notify.new()
 
 pub shared port Shared = SharedState<Workshop>
@@ -13,11 +16,20 @@ pub shared port Shared = SharedState<Workshop>
 // What a player has yet to be sent. If `is_last` is set, their connection ends after that.
 pub data Outbox { text: Text = "", is_last: Bool = false }
 
-type Player { outbox: Outbox = Outbox {} }
+// A command can't be carried out. `reason` is for the player.
+pub data Refused { reason: Text }
 
-pub type Workshop { players: Table<Text, Player> = Table() }
+type Player { outbox: Outbox = Outbox {}, bench: Text? = none }
 
-fn Workshop.visit_tables(edit self, edit visitor: Visitor) { @players.visit(edit visitor) }
+// A bench lasts as long as somebody is at it. Its players are in the order that they joined.
+type Bench { players: List<Text> = [] }
+
+pub type Workshop { players: Table<Text, Player> = Table(), benches: Table<Text, Bench> = Table() }
+
+fn Workshop.visit_tables(edit self, edit visitor: Visitor) {
+  @players.visit(edit visitor)
+  @benches.visit(edit visitor)
+}
 
 pub fn new() -> SharedState<Workshop> { shared_state.new(Workshop {}, Workshop.visit_tables) }
 
@@ -25,11 +37,68 @@ pub fn new() -> SharedState<Workshop> { shared_state.new(Workshop {}, Workshop.v
 pub fn Workshop.enter(edit self, edit tx: Tx, name: Str) -> Bool {
   if @players.has(name) { return false }
   @players.put(name, Player {})
-  @tell(edit tx, name, "Hello, {name}.")
+  @tell(edit tx, name, "Hello, {name}. Type join NAME to go to a bench, or help for more.")
   true
 }
 
-pub fn Workshop.exit(edit self, name: Str) { @players.remove(name) }
+pub fn Workshop.exit(edit self, edit tx: Tx, name: Str) {
+  if @players.at(name).bench is some(bench_name) { @leave(edit tx, name, bench_name) }
+  @players.remove(name)
+}
+
+pub fn Workshop.run(edit self, edit tx: Tx, name: Str, asked: Command) fails Refused {
+  match asked {
+    :help => @tell(edit tx, name, command.help)
+    :quit => {
+      @tell(edit tx, name, "Goodbye.")
+      @players.at_to_edit(name).outbox.is_last = true
+    }
+    :benches => @tell(edit tx, name, @list_benches())
+    :join(bench_name) => @join(edit tx, name, bench_name)
+    :leave => @leave(edit tx, name, @bench_of(name))
+  }
+}
+
+fn Workshop.bench_of(self, name: Str) -> Text fails Refused {
+  @players.at(name).bench else fail Refused { reason: "you aren't at a bench. Type join NAME" }
+}
+
+fn Workshop.list_benches(self) -> Text {
+  names = @benches.keys().sorted()
+  if names.is_empty() {
+    return "There are no benches yet. Type join NAME to set one up."
+  }
+
+  var lines = names.first_items(max_benches_listed)
+    .map(name => "{name}: {@benches.at(name).players.join(", ")}")
+  if names.size > lines.size { lines.push("and {names.size - lines.size} more") }
+  lines.join("\n")
+}
+
+fn Workshop.join(edit self, edit tx: Tx, name: Str, bench_name: Str) fails Refused {
+  if @players.at(name).bench is some(present) {
+    fail Refused { reason: "you're at bench {present}. Type leave first" }
+  }
+
+  edit bench = @benches.get_or_insert(bench_name, Bench {})
+  if bench.players.size >= game.max_robots { fail Refused { reason: "that bench is full" } }
+  bench.players.push(name)
+  news = "{name} joins bench {bench_name}. Here now: {bench.players.join(", ")}."
+  @players.at_to_edit(name).bench = bench_name
+  @announce(edit tx, bench_name, news)
+}
+
+fn Workshop.leave(edit self, edit tx: Tx, name: Str, bench_name: Str) {
+  @announce(edit tx, bench_name, "{name} leaves bench {bench_name}.")
+  @players.at_to_edit(name).bench = none
+  edit bench = @benches.at_to_edit(bench_name)
+  bench.players.retain(player => player != name)
+  if bench.players.is_empty() { @benches.remove(bench_name) }
+}
+
+fn Workshop.announce(edit self, edit tx: Tx, bench_name: Str, news: Str) {
+  for player in copy @benches.at(bench_name).players { @tell(edit tx, player, news) }
+}
 
 // Returns what's woken when this player has something to be sent.
 pub fn output_for(name: Str) -> tasks.Notify { output_added.derive_from_text(name) }
