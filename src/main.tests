@@ -113,3 +113,44 @@ test "a typing mistake keeps the connection, and an endless line doesn't" with s
     expect reply.is_closed()
   })
 }
+
+test "a game needs two players, and then takes no more" with scenarios {
+  with_server(() => {
+    gather("oak", ["ann"])
+    expect send("ann", "start\n") == "No: a game needs a second player.\n"
+    expect send("ann", "look\n") == "No: the game hasn't started. Type start.\n"
+    gather("oak", ["bob"])
+    seen_by_bob = send("bob", "start\n")
+    expect seen_by_bob.starts_with("The game begins.\n     a   b   c")
+    expect seen_by_bob.ends_with("It's ann's turn.\n")
+    seen_by_ann = receive("ann")
+    expect seen_by_ann.contains("In reach") and seen_by_ann.ends_with("Your turn, ann.\n")
+    expect send("ann", "start\n") == "No: the game has already started.\n"
+    enter("cy")
+    expect send("cy", "benches\n") == "oak: ann, bob (playing)\n"
+    expect send("cy", "join oak\n") == "No: that bench is in the middle of a game.\n"
+  })
+}
+
+// Starts a game in which the first of these players moves first, and reads all that they're sent.
+fn begin(names: [Str]) {
+  gather("oak", names)
+  _ = send(names[0], "start\n")
+  for name in names { _ = receive(name) }
+}
+
+test "a game goes on without a player who drops, and their name doesn't get the robot"
+    with scenarios {
+  with_server(() => {
+    begin(["ann", "bob", "cy"])
+    close("cy")
+    expect receive("bob") == "cy leaves bench oak.\n"
+    close("ann")
+    seen = receive("bob")
+    expect seen.contains("A ann: 0 points, out of the game") and seen.ends_with("Your turn, bob.\n")
+    enter("ann")
+    expect send("ann", "join oak\n") == "No: that bench is in the middle of a game.\n"
+    _ = send("bob", "leave\n")
+    expect send("ann", "join oak\n") == "ann joins bench oak. Here now: ann.\n"
+  })
+}

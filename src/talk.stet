@@ -45,12 +45,7 @@ pub fn handle_connection(edit connection: listener.Connection) {
 // A command that's refused changes nothing, since its draft of the state is dropped.
 fn answer(name: Str, line: Str) {
   shared_state.change(Shared, (shop, tx) => shop.run(edit tx, name, command.parse(line))) catch e {
-    reason = match e {
-      command.Unreadable(unreadable) => unreadable.advice
-      workshop.Refused(refused) => refused.reason
-    }
-
-    shared_state.change(Shared, (shop, tx) => shop.tell(edit tx, name, "No: {reason}."))
+    shared_state.change(Shared, (shop, tx) => shop.tell(edit tx, name, "No: {e.reason}."))
   }
 }
 

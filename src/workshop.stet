@@ -2,8 +2,10 @@
 // state stays as it was and the other connections carry on.
 import shared_state { SharedState, Table, Tx, Visitor }
 import tasks
-import ./command { Command }
-import ./game
+import ./command { Command, Refused }
+import ./drawing
+import ./game { Game }
+import ./referee
 
 // A player who falls further behind than this is disconnected.
 const max_outbox_size = 256 << 10
@@ -16,13 +18,11 @@ pub shared port Shared = SharedState<Workshop>
 // What a player has yet to be sent. If `is_last` is set, their connection ends after that.
 pub data Outbox { text: Text = "", is_last: Bool = false }
 
-// A command can't be carried out. `reason` is for the player.
-pub data Refused { reason: Text }
-
 type Player { outbox: Outbox = Outbox {}, bench: Text? = none }
 
 // A bench lasts as long as somebody is at it. Its players are in the order that they joined.
-type Bench { players: List<Text> = [] }
+// Nobody joins during a game, so each of them has the robot of the same name.
+type Bench { players: List<Text> = [], game: Game? = none }
 
 pub type Workshop { players: Table<Text, Player> = Table(), benches: Table<Text, Bench> = Table() }
 
@@ -56,11 +56,22 @@ pub fn Workshop.run(edit self, edit tx: Tx, name: Str, asked: Command) fails Ref
     :benches => @tell(edit tx, name, @list_benches())
     :join(bench_name) => @join(edit tx, name, bench_name)
     :leave => @leave(edit tx, name, @bench_of(name))
+    :start => @start(edit tx, @bench_of(name))
+    :ask(question) => {
+      state = @benches.at(@bench_of(name)).game else fail no_game()
+      @tell(edit tx, name, referee.answer(state, seat_of(state, name), question))
+    }
   }
 }
 
 fn Workshop.bench_of(self, name: Str) -> Text fails Refused {
   @players.at(name).bench else fail Refused { reason: "you aren't at a bench. Type join NAME" }
+}
+
+fn no_game() -> Refused { Refused { reason: "the game hasn't started. Type start" } }
+
+fn seat_of(state: Game, name: Str) -> Size {
+  state.robots.find_where(robot => robot.name == name) else panic("a player has no robot")
 }
 
 fn Workshop.list_benches(self) -> Text {
@@ -69,8 +80,11 @@ fn Workshop.list_benches(self) -> Text {
     return "There are no benches yet. Type join NAME to set one up."
   }
 
-  var lines = names.first_items(max_benches_listed)
-    .map(name => "{name}: {@benches.at(name).players.join(", ")}")
+  var lines = names.first_items(max_benches_listed).map(name => {
+    bench = @benches.at(name)
+    "{name}: {bench.players.join(", ")}{if bench.game is none { "" } else { " (playing)" }}"
+  })
+
   if names.size > lines.size { lines.push("and {names.size - lines.size} more") }
   lines.join("\n")
 }
@@ -81,6 +95,10 @@ fn Workshop.join(edit self, edit tx: Tx, name: Str, bench_name: Str) fails Refus
   }
 
   edit bench = @benches.get_or_insert(bench_name, Bench {})
+  if bench.game is not none {
+    fail Refused { reason: "that bench is in the middle of a game" }
+  }
+
   if bench.players.size >= game.max_robots { fail Refused { reason: "that bench is full" } }
   bench.players.push(name)
   news = "{name} joins bench {bench_name}. Here now: {bench.players.join(", ")}."
@@ -93,7 +111,47 @@ fn Workshop.leave(edit self, edit tx: Tx, name: Str, bench_name: Str) {
   @players.at_to_edit(name).bench = none
   edit bench = @benches.at_to_edit(bench_name)
   bench.players.retain(player => player != name)
-  if bench.players.is_empty() { @benches.remove(bench_name) }
+  if bench.players.is_empty() { return @benches.remove(bench_name) }
+  edit state = bench.game else return
+  seat = seat_of(state, name)
+  was_their_turn = state.turn() == seat
+  state.retire(seat)
+  if was_their_turn { @call_next_turn(edit tx, bench_name) }
+}
+
+fn Workshop.start(edit self, edit tx: Tx, bench_name: Str) fails Refused {
+  edit bench = @benches.at_to_edit(bench_name)
+  if bench.game is not none { fail Refused { reason: "the game has already started" } }
+  if bench.players.size < game.min_robots {
+    fail Refused { reason: "a game needs a second player" }
+  }
+
+  state = Game.new(bench.players, Random.bytes(8).load_le64(0))
+  picture = drawing.whole(state)
+  bench.game = state
+  players = copy bench.players
+  @announce(edit tx, bench_name, "The game begins.")
+
+  // The first player is about to see it anyway.
+  for player in players[1..] { @tell(edit tx, player, picture) }
+  @call_next_turn(edit tx, bench_name)
+}
+
+// Says whose turn it is, or else ends the game.
+fn Workshop.call_next_turn(edit self, edit tx: Tx, bench_name: Str) {
+  bench = copy @benches.at(bench_name)
+  state = bench.game else panic("there's no game")
+  seat = state.turn() else {
+    @announce(edit tx, bench_name, referee.verdict(state))
+    @benches.at_to_edit(bench_name).game = none
+    return
+  }
+
+  mover = state.robots[seat].name
+  for player in bench.players {
+    message = if player == mover { referee.briefing(state, seat) } else { "It's {mover}'s turn." }
+    @tell(edit tx, player, message)
+  }
 }
 
 fn Workshop.announce(edit self, edit tx: Tx, bench_name: Str, news: Str) {
