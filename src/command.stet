@@ -1,13 +1,26 @@
 // Reads what a player types.
-import ./grid { Square }
+import ./arm { Part }
+import ./grid { Direction, Square }
+import ./pose { Setting }
 
 const max_name_size = 12
 pub const name_rule = "a name is 1 to 12 letters or digits"
 
-pub type Command = help | quit | benches | join(bench: Text) | leave | start | ask(Question)
+pub type Command =
+  | help
+  | quit
+  | benches
+  | join(bench: Text)
+  | leave
+  | start
+  | ask(Question)
+  | make(Move)
 
 // These are about the game at the player's bench, and change nothing.
-pub type Question = look | reach | ways_to(Square)
+pub type Question = look | reach | ways_to(Square) | plan(List<Part>)
+
+// These can only be made on the player's turn.
+pub type Move = set_joints(List<Setting>) | go_to(Square) | fit(List<Part>) | pass
 
 // A line isn't a command, or it can't be carried out. `reason` is for the player.
 pub data Refused { reason: Text }
@@ -19,13 +32,19 @@ pub const help = """
   look             draws the bench
   reach            lists what you can take, and a way to set your joints for each
   reach c9         lists every way to reach a square
+  take left 3 up   sets your joints, from the shoulder out, and takes what's there
+  take c9          the same, with the settings that reach lists for that square
+  plan S H 4 G     shows what an arm made from your tray would reach
+  fit S H 4 G      fits that arm, and it's still your turn
+  pass             folds your arm and takes nothing
   leave            leaves your bench, and its game for good
   quit             ends the connection
   """
 
 pub fn parse(line: Str) -> Command fails Refused {
   lowered = line.lower_ascii()
-  match lowered.words().list() {
+  words = lowered.words().list()
+  match words {
     ["help"] => :help
     ["quit"] => :quit
     ["benches"] => :benches
@@ -36,12 +55,38 @@ pub fn parse(line: Str) -> Command fails Refused {
     ["look"] => :ask(:look)
     ["reach"] => :ask(:reach)
     ["reach", word] => :ask(:ways_to(parse_square(word)))
+    ["take"] => fail Refused { reason: "type take and a square, or your joints' settings" }
+    ["take", word] if parse_setting(word) is none => :make(:go_to(parse_square(word)))
+    ["take", ..] => :make(:set_joints(parse_settings(words[1..])))
+    ["plan", ..] => :ask(:plan(parse_parts(words[1..])))
+    ["fit", ..] => :make(:fit(parse_parts(words[1..])))
+    ["pass"] => :make(:pass)
     else => fail Refused { reason: "that isn't a command. Type help for a list" }
   }
 }
 
 fn parse_square(word: Str) -> Square fails Refused {
   Square.parse(word) else fail Refused { reason: "the squares run from a1 to k11" }
+}
+
+fn parse_settings(words: [Str]) -> List<Setting> fails Refused {
+  words.map(word => parse_setting(word)
+    else fail Refused { reason: "a setting is up, down, left, right or a slider's length, 1 to 3" })
+}
+
+// A direction's first letter will do.
+fn parse_setting(word: Str) -> Setting? {
+  if word.to_int() is some(length) and Part.slider.shortest <= length <= Part.slider.longest {
+    return :slide(length)
+  }
+
+  :point(try Direction.all.first_where(way => word == way.name or word == way.name[..1]))
+}
+
+fn parse_parts(words: [Str]) -> List<Part> fails Refused {
+  advice = "list the parts from shoulder to tip, by name or as 1 2 3 4 S H G"
+  if words.is_empty() { fail Refused { reason: advice } }
+  words.map(word => Part.parse(word) else fail Refused { reason: advice })
 }
 
 // Other players see a name, so it mustn't be able to pass for a message or control their terminals.

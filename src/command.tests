@@ -5,3 +5,17 @@ expect parse("join bell\u{7}") fails Refused { .. }
 expect parse("quit now") fails Refused { .. }
 expect parse("reach C10") == :ask(:ways_to(Square { column: 2, row: 9 }))
 expect parse("reach z9") fails Refused { reason: "the squares run from a1 to k11" }
+expect parse("take c9") == :make(:go_to(Square { column: 2, row: 8 }))
+expect parse("take d") == :make(:set_joints([:point(:down)]))
+expect parse("take Left 3 u") == :make(:set_joints([:point(:left), :slide(3), :point(:up)]))
+expect parse("take left 4 up") fails Refused { .. }
+expect parse("take") fails Refused { .. }
+expect parse("fit S hinge 4 G") == :make(:fit([:slider, :hinge, :rod4, :gripper]))
+expect parse("plan rod2 g") == :ask(:plan([:rod2, :gripper]))
+expect parse("fit") fails Refused { .. }
+expect parse("fit 5 g") fails Refused { .. }
+
+test "no line makes the reader panic" (verb: u8, rest: Text) {
+  verbs = ["", "join ", "reach ", "take ", "take up ", "plan ", "fit "]
+  _ = parse("{verbs[verb % verbs.size]}{rest}") catch _ { return }
+}

@@ -164,7 +164,7 @@ pub fn Game.pick_up(edit self, seat: Size, settings: [Setting]) -> Haul
 }
 
 // Returns the squares from a robot's stand to its gripper, if its joints were set this way.
-fn Game.path_for(self, seat: Size, settings: [Setting]) -> List<Square>
+pub fn Game.path_for(self, seat: Size, settings: [Setting]) -> List<Square>
     fails WrongSettings | Collision {
   // The path is that of the robot's present arm, and none of it is under another.
   claim if succeeds {

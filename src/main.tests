@@ -2,6 +2,7 @@
 // race can be repeated.
 import tasks
 import server/scenarios { checkpoint, close, send_sigterm, write_bytes }
+import ./grid { Square }
 
 const welcome = "Welcome to Build Your Next Arm. What's your robot's name?\n"
 
@@ -152,5 +153,53 @@ test "a game goes on without a player who drops, and their name doesn't get the 
     expect send("ann", "join oak\n") == "No: that bench is in the middle of a game.\n"
     _ = send("bob", "leave\n")
     expect send("ann", "join oak\n") == "ann joins bench oak. Here now: ann.\n"
+  })
+}
+
+// Returns the squares in the last list of what's in reach.
+fn listed_squares(screen: Str) -> List<Text> {
+  listing = screen.split_text("In reach").last() else panic("there's no text")
+  listing.words().filter(word => Square.parse(word) is not none).map(word => Text(word))
+}
+
+test "everyone at the bench hears of a move, and only the mover of a refusal" with scenarios {
+  with_server(() => {
+    begin(["ann", "bob"])
+    expect send("bob", "pass\n") == "No: it isn't your turn.\n"
+    expect send("ann", "fit 2 2\n") == "No: an arm needs a gripper.\n"
+    square = listed_squares(send("ann", "reach\n"))[0]
+    heard = send("ann", "take {square}\n").lines().map(line => Text(line))
+    expect heard[0].ends_with("takes the gripper at {square}.")
+    expect heard[1..] == ["It's bob's turn."]
+    seen = receive("bob")
+    expect seen.starts_with(heard[0]) and seen.contains("tray G") and seen.ends_with("bob.\n")
+  })
+}
+
+test "moves that arrive at once are made one at a time, and in turn" with scenarios {
+  with_server(() => {
+    names = ["ann", "bob", "cy"]
+    begin(names)
+    _ = simulate(only: [], () => tasks.map(names, name => send(name, "pass\npass\n")))
+    _ = receive("ann")
+    lines = send("ann", "look\n").lines().map(line => Text(line))
+    left = lines.last_items(3)
+      .map(line => line.cut('(').1?.words().first()?.to_int() else panic("no count"))
+    expect left[0] <= 9 and left.is_sorted() and left[2] - left[0] <= 1
+  })
+}
+
+test "a game ends, and the next begins with another player" with scenarios {
+  with_server(() => {
+    begin(["ann", "bob"])
+    for _ in 0..8 {
+      _ = send("ann", "pass\n")
+      _ = send("bob", "pass\n")
+    }
+
+    // The order has changed with the shift.
+    for name in ["bob", "ann", "bob"] { _ = send(name, "pass\n") }
+    expect send("ann", "pass\n").ends_with("Nobody won a prize. Type start to play again.\n")
+    expect send("ann", "start\n").ends_with("It's bob's turn.\n")
   })
 }

@@ -1,10 +1,10 @@
-// Puts a game into words for its players.
-import ./arm { Arm }
-import ./command { Question, Refused }
+// Carries out a player's questions and moves in a game, and puts what happens into words.
+import ./arm { Arm, Flaw }
+import ./command { Move, Question, Refused }
 import ./drawing
-import ./game { Game, Haul }
+import ./game { Game, Haul, Refusal, Robot }
 import ./grid { Square }
-import ./pose { Setting }
+import ./pose { Collision, Setting, WrongSettings }
 import ./reach { Reach }
 
 // Something that can be taken, and the shortest way to it.
@@ -12,10 +12,7 @@ data Offer { haul: Haul, way: Reach }
 
 pub fn answer(state: Game, seat: Size, question: Question) -> Text fails Refused {
   robot = state.robots[seat]
-  if question is not :look and not robot.is_working() {
-    fail Refused { reason: "your robot is out of the game" }
-  }
-
+  if question is not :look { check_is_working(robot) }
   match question {
     :look => drawing.whole(state)
     :reach => list_offers(state, seat, robot.arm)
@@ -23,13 +20,130 @@ pub fn answer(state: Game, seat: Size, question: Question) -> Text fails Refused
       ways = ways_to(state, seat, square).map(way => "  {in_words(way.settings)}")
       "Ways to reach {square.name()}:\n{ways.join("\n")}"
     }
+    :plan(parts) => {
+      planned = robot.plan(parts) catch e {
+        fail match e {
+          Refusal(refusal) => explain_refusal(refusal)
+          Flaw(flaw) => explain_flaw(flaw)
+        }
+      }
+
+      "That arm would last {drawing.turns(planned.life())}.\n{list_offers(state, seat, planned)}"
+    }
   }
+}
+
+// Returns the news for everyone at the bench.
+pub fn make(edit state: Game, seat: Size, move: Move) -> Text fails Refused {
+  check_is_working(state.robots[seat])
+
+  // The game would refuse it anyway, but perhaps for a less helpful reason.
+  if state.turn() != seat { fail explain_refusal(:not_your_turn) }
+  shift = state.shift()
+  deed = carry_out(edit state, seat, move) catch e {
+    fail match e {
+      Refused(refused) => refused
+      Refusal(refusal) => explain_refusal(refusal)
+      Flaw(flaw) => explain_flaw(flaw)
+      Collision(collision) => explain_collision(collision)
+      WrongSettings(_) => Refused {
+        reason: "your arm needs a setting for each of: {joints(state.robots[seat].arm)}",
+      }
+    }
+  }
+
+  robot = state.robots[seat]
+  var news = "{robot.name} {deed}."
+  if not robot.is_working() { news.add("\n{robot.name}'s arm has worn out.") }
+  if state.shift() != shift { news.add("\n{new_shift(state)}") }
+  news
+}
+
+fn carry_out(edit state: Game, seat: Size, move: Move) -> Text {
+  match move {
+    :set_joints(settings) => pick_up(edit state, seat, settings)
+    :go_to(square) => {
+      ways = ways_to(state, seat, square)
+      pick_up(edit state, seat, ways[0].settings)
+    }
+    :fit(parts) => {
+      state.fit(seat, parts)
+      "fits a new arm, {drawing.symbols(parts)}, good for {drawing.turns(state.robots[seat].turns_left)}"
+    }
+    :pass => {
+      state.pass(seat)
+      "passes"
+    }
+  }
+}
+
+fn pick_up(edit state: Game, seat: Size, settings: [Setting]) -> Text {
+  path = state.path_for(seat, settings)
+  square = path[path.size - 1]
+  haul = state.pick_up(seat, settings)
+  deed = "sets {in_words(settings)} and takes the {name_of(haul)} at {square.name()}"
+  if haul is :prize(_, points) { "{deed}, for {points} points" } else { deed }
+}
+
+fn check_is_working(robot: Robot) fails Refused {
+  if not robot.is_working() { fail Refused { reason: "your robot is out of the game" } }
+}
+
+fn new_shift(state: Game) -> Text {
+  "Shift {state.shift()} begins: the prizes are back and worth more, and the scrap is on the bench."
+}
+
+fn explain_refusal(refusal: Refusal) -> Refused {
+  reason = match refusal {
+    :not_your_turn => "it isn't your turn"
+    :nothing_there(square) => "your arm would end on {square.name()}, where there's nothing"
+    :not_in_tray(part) => "your tray is short of a {part.name}"
+  }
+
+  Refused { reason }
+}
+
+fn explain_flaw(flaw: Flaw) -> Refused {
+  reason = match flaw {
+    :no_gripper => "an arm needs a gripper"
+    :gripper_before_tip => "an arm has one gripper, and it comes last"
+    :no_segment => "an arm needs a rod or a slider"
+    :idle_hinge => "a hinge needs a rod or a slider on each side"
+    :too_many_parts => "an arm has at most {arm.max_parts} parts"
+  }
+
+  Refused { reason }
+}
+
+fn explain_collision(collision: Collision) -> Refused {
+  mishap = match collision {
+    :edge => "go off the bench"
+    :solid(square) => "hit the post or stand at {square.name()}"
+    :own_arm(square) => "cross itself at {square.name()}"
+    :other_arm(square) => "cross another arm at {square.name()}"
+  }
+
+  Refused { reason: "your arm would {mishap}" }
 }
 
 // What a player is sent when their turn comes.
 pub fn briefing(state: Game, seat: Size) -> Text {
   robot = state.robots[seat]
-  "{drawing.whole(state)}\n{list_offers(state, seat, robot.arm)}\nYour turn, {robot.name}."
+  var lines: List<Text> = [drawing.whole(state), list_offers(state, seat, robot.arm)]
+  if wear_warning(robot, state.round) is some(warning) { lines.push(warning) }
+  lines.push("Your turn, {robot.name}.")
+  lines.join("\n")
+}
+
+fn wear_warning(robot: Robot, round: Int) -> Text? {
+  if round + robot.turns_left > game.rounds { return none }  // It lasts to the end of the game.
+  if robot.turns_left == 1 {
+    "Warning: this is your arm's last turn. Fit a new one before you move, or you're out."
+  } else if robot.turns_left <= 4 and not robot.tray.has(:gripper) {
+    "Warning: your arm has {robot.turns_left} turns left, and your tray has no gripper."
+  } else {
+    none
+  }
 }
 
 // What everyone is sent when the game is over.

@@ -35,3 +35,73 @@ test "a robot that's out can still look" {
   expect answer(state, 2, :look).contains("C cy: 0 points, out of the game")
   expect answer(state, 2, :reach) fails Refused { reason: "your robot is out of the game" }
 }
+
+// Types a line for this seat, and returns the news, the answer or the reason for refusing it.
+fn type_line(edit state: Game, seat: Size, line: Str) -> Text {
+  {
+    match command.parse(line) {
+      :ask(question) => answer(state, seat, question)
+      :make(move) => make(edit state, seat, move)
+      else => panic("that isn't about a game")
+    }
+  } catch e {
+    e.reason
+  }
+}
+
+test "a move that's refused says why" {
+  var state = new_game()
+  expect type_line(edit state, 1, "take up") == "it isn't your turn"
+  for (line, reason) in [
+    ("take up", "your arm needs a setting for each of: shoulder, slider, hinge"),
+    ("take down 1 left", "your arm would go off the bench"),
+    ("take up 3 left", "your arm would hit the post or stand at f8"),
+    ("take left 3 right", "your arm would cross itself at d11"),
+    ("take left 3 left", "your arm would end on a11, where there's nothing"),
+    ("take a11", "your arm would end on a11, where there's nothing"),
+    ("fit 2", "an arm needs a gripper"),
+    ("fit 2 g", "your tray is short of a rod2"),
+    ("plan 2 g", "your tray is short of a rod2"),
+  ] {
+    expect type_line(edit state, 0, line) == reason
+  }
+
+  expect type_line(edit state, 0, "take c9") == "ann sets left 3 up and takes the slider at c9."
+  expect type_line(edit state, 1, "take d 3 r") == "your arm would cross another arm at c9"
+}
+
+test "a robot collects an arm, fits it and wins a prize" {
+  var state = Game.new(["ann", "bob"], 1)
+  for line in ["take d9", "take d10", "take j11", "take c11", "take h10"] {
+    expect type_line(edit state, 0, line).contains("takes")
+    expect type_line(edit state, 1, "pass") == "bob passes."
+  }
+
+  expect type_line(edit state, 0, "plan 1 h 2 3 g").starts_with(
+    "That arm would last 9 turns.\nIn reach, with settings for shoulder, hinge:\n  e6  silver  left up"
+  )
+  expect type_line(edit state, 0, "fit 1 h 2 3 g")
+    == "ann fits a new arm, 1 H 2 3 G, good for 9 turns."
+  expect type_line(edit state, 0, "take left up")
+    == "ann sets left up and takes the silver at e6, for 3 points."
+  state.retire(0)
+  state.retire(1)
+  expect verdict(state) == "The game is over: ann 3, bob 0. ann wins! Type start to play again."
+}
+
+test "a player is warned before their arm wears out" {
+  var state = Game.new(["ann", "bob"], 1)
+  state.retire(1)
+  for _ in 0..6 {
+    expect not briefing(state, 0).contains("Warning")
+    _ = make(edit state, 0, :pass)
+  }
+
+  expect briefing(state, 0).contains("your arm has 4 turns left, and your tray has no gripper")
+  _ = type_line(edit state, 0, "take d9")
+  expect not briefing(state, 0).contains("Warning")
+  expect make(edit state, 0, :pass).contains("Shift 2 begins")
+  _ = make(edit state, 0, :pass)
+  expect briefing(state, 0).contains("this is your arm's last turn")
+  expect make(edit state, 0, :pass) == "ann passes.\nann's arm has worn out."
+}

@@ -2,7 +2,7 @@
 // state stays as it was and the other connections carry on.
 import shared_state { SharedState, Table, Tx, Visitor }
 import tasks
-import ./command { Command, Refused }
+import ./command { Command, Move, Refused }
 import ./drawing
 import ./game { Game }
 import ./referee
@@ -20,7 +20,7 @@ pub data Outbox { text: Text = "", is_last: Bool = false }
 
 type Player { outbox: Outbox = Outbox {}, bench: Text? = none }
 
-// A bench lasts as long as somebody is at it. Its players are in the order that they joined.
+// A bench lasts as long as somebody is at it. Its players are in the order of their seats.
 // Nobody joins during a game, so each of them has the robot of the same name.
 type Bench { players: List<Text> = [], game: Game? = none }
 
@@ -61,6 +61,7 @@ pub fn Workshop.run(edit self, edit tx: Tx, name: Str, asked: Command) fails Ref
       state = @benches.at(@bench_of(name)).game else fail no_game()
       @tell(edit tx, name, referee.answer(state, seat_of(state, name), question))
     }
+    :make(move) => @make_move(edit tx, name, move)
   }
 }
 
@@ -137,13 +138,30 @@ fn Workshop.start(edit self, edit tx: Tx, bench_name: Str) fails Refused {
   @call_next_turn(edit tx, bench_name)
 }
 
+fn Workshop.make_move(edit self, edit tx: Tx, name: Str, move: Move) fails Refused {
+  bench_name = @bench_of(name)
+  edit state = @benches.at_to_edit(bench_name).game else fail no_game()
+  seat = seat_of(state, name)
+  news = referee.make(edit state, seat, move)
+  if move is :fit(_) {
+    briefing = referee.briefing(state, seat)
+    @announce(edit tx, bench_name, news)
+    return @tell(edit tx, name, briefing)
+  }
+
+  @announce(edit tx, bench_name, news)
+  @call_next_turn(edit tx, bench_name)
+}
+
 // Says whose turn it is, or else ends the game.
 fn Workshop.call_next_turn(edit self, edit tx: Tx, bench_name: Str) {
   bench = copy @benches.at(bench_name)
   state = bench.game else panic("there's no game")
   seat = state.turn() else {
     @announce(edit tx, bench_name, referee.verdict(state))
-    @benches.at_to_edit(bench_name).game = none
+
+    // The next player goes first in the next game.
+    @benches.put(bench_name, Bench { players: bench.players[1..] + bench.players[..1] })
     return
   }
 
