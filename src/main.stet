@@ -1,4 +1,4 @@
-// next-arm --listen HOST:PORT
+// next-arm --listen HOST:PORT [--turn-time 3m]
 //
 // Serves Build Your Next Arm to players who connect with a line-by-line client, such as nc.
 
@@ -10,20 +10,26 @@ import ./talk
 import ./workshop { Shared }
 
 data Options is cli.Cli {
-  listen: net.Address,  // where players connect
+  listen: net.Address,       // where players connect
+  turn_time: Duration = 3m,  // how long a player may think before their robot passes
 }
 
 // The exit code is 2 for a bad option, and 1 for any other failure.
 fn main() {
-  Options { listen: address } = cli.read<Options>("next-arm")
-  with Shared = workshop.new() {
+  Options { listen: address, turn_time } = cli.read<Options>("next-arm")
+  if turn_time < 1s {
+    fail cli.invalid("next-arm", "--turn-time has to be at least 1s")
+  }
+
+  with Shared = workshop.new(turn_time) {
     has_listened = listener.serve(
       address.host,
       address.port,
-      talk.options,
+      talk.options(turn_time),
       port => Console.line("listening on {address.line_with_port(port)}"),
       connection => talk.handle_connection(edit connection),
       talk.send_goodbye,
+      background: workshop.keep_time,
     )
     if not has_listened { tasks.quit(1) }
   }

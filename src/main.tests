@@ -1,7 +1,7 @@
 // These tests run the real main on a simulated network and clock, so a wait takes no time and a
 // race can be repeated.
 import tasks
-import server/scenarios { checkpoint, close, send_sigterm, write_bytes }
+import server/scenarios { checkpoint, close, send_sigterm, wait, write_bytes }
 import ./grid { Square }
 
 const welcome = "Welcome to Build Your Next Arm. What's your robot's name?\n"
@@ -122,7 +122,7 @@ test "a game needs two players, and then takes no more" with scenarios {
     expect send("ann", "look\n") == "No: the game hasn't started. Type start.\n"
     gather("oak", ["bob"])
     seen_by_bob = send("bob", "start\n")
-    expect seen_by_bob.starts_with("The game begins.\n     a   b   c")
+    expect seen_by_bob.starts_with("The game begins. You have 180s for each turn.\n     a   b   c")
     expect seen_by_bob.ends_with("It's ann's turn.\n")
     seen_by_ann = receive("ann")
     expect seen_by_ann.contains("In reach") and seen_by_ann.ends_with("Your turn, ann.\n")
@@ -201,5 +201,31 @@ test "a game ends, and the next begins with another player" with scenarios {
     for name in ["bob", "ann", "bob"] { _ = send(name, "pass\n") }
     expect send("ann", "pass\n").ends_with("Nobody won a prize. Type start to play again.\n")
     expect send("ann", "start\n").ends_with("It's bob's turn.\n")
+  })
+}
+
+test "a robot passes when its time is up, and talking doesn't buy more" with scenarios {
+  with_server(() => {
+    begin(["ann", "bob", "cy"])
+    wait(170s)
+    expect send("ann", "reach\n").contains("In reach")
+    close("cy")
+    expect receive("ann") == "cy leaves bench oak.\n"
+    wait(10s)
+    expect receive("ann") == "ann has run out of time.\nann passes.\nIt's bob's turn.\n"
+
+    // The next player gets a whole turn.
+    wait(160s)
+    expect send("bob", "pass\n").ends_with("Your turn, bob.\nbob passes.\nIt's ann's turn.\n")
+  })
+}
+
+test "a game that nobody plays comes to an end" with scenarios {
+  scenarios.run(main, settings: ["--listen", "127.0.0.1:8090", "--turn-time", "2s"], () => {
+    begin(["ann", "bob"])
+    wait(70s)
+    expect receive("bob").ends_with("Nobody won a prize. Type start to play again.\n")
+    wait(10s)
+    expect receive("bob") == ""
   })
 }

@@ -8,12 +8,15 @@ import ./workshop { Shared }
 
 const max_line_size = 256
 
-pub const options: listener.Options = listener.Options {
-  idle_timeout: 1h,
-  shutdown_timeout: 4s,
-  files_per_connection: 0,
-  memory_per_connection: 64 << 10,
-  limits: tasks.Limits { cpu: :per_slice(10s), memory: 16 << 20 },
+pub fn options(turn_time: Duration) -> listener.Options {
+  listener.Options {
+    // When the order of play changes, a player may have to sit through six turns before their own.
+    idle_timeout: 1h + turn_time * 7,
+    shutdown_timeout: 4s,
+    files_per_connection: 0,
+    memory_per_connection: 64 << 10,
+    limits: tasks.Limits { cpu: :per_slice(10s), memory: 16 << 20 },
+  }
 }
 
 // However a connection ends, even in a panic, its Guest is dropped, and that runs the cleanup.

@@ -22,16 +22,22 @@ type Player { outbox: Outbox = Outbox {}, bench: Text? = none }
 
 // A bench lasts as long as somebody is at it. Its players are in the order of their seats.
 // Nobody joins during a game, so each of them has the robot of the same name.
-type Bench { players: List<Text> = [], game: Game? = none }
+type Bench { players: List<Text> = [], game: Game? = none, turn_ends: MonotonicTime? = none }
 
-pub type Workshop { players: Table<Text, Player> = Table(), benches: Table<Text, Bench> = Table() }
+pub type Workshop {
+  turn_time: Duration,
+  players: Table<Text, Player> = Table(),
+  benches: Table<Text, Bench> = Table(),
+}
 
 fn Workshop.visit_tables(edit self, edit visitor: Visitor) {
   @players.visit(edit visitor)
   @benches.visit(edit visitor)
 }
 
-pub fn new() -> SharedState<Workshop> { shared_state.new(Workshop {}, Workshop.visit_tables) }
+pub fn new(turn_time: Duration) -> SharedState<Workshop> {
+  shared_state.new(Workshop { turn_time }, Workshop.visit_tables)
+}
 
 // Returns false if somebody has that name already.
 pub fn Workshop.enter(edit self, edit tx: Tx, name: Str) -> Bool {
@@ -131,7 +137,7 @@ fn Workshop.start(edit self, edit tx: Tx, bench_name: Str) fails Refused {
   picture = drawing.whole(state)
   bench.game = state
   players = copy bench.players
-  @announce(edit tx, bench_name, "The game begins.")
+  @announce(edit tx, bench_name, "The game begins. You have {@turn_time} for each turn.")
 
   // The first player is about to see it anyway.
   for player in players[1..] { @tell(edit tx, player, picture) }
@@ -165,11 +171,40 @@ fn Workshop.call_next_turn(edit self, edit tx: Tx, bench_name: Str) {
     return
   }
 
+  @benches.at_to_edit(bench_name).turn_ends = Clock.monotonic() + @turn_time
   mover = state.robots[seat].name
   for player in bench.players {
     message = if player == mover { referee.briefing(state, seat) } else { "It's {mover}'s turn." }
     @tell(edit tx, player, message)
   }
+}
+
+// Passes for each player who has run out of time, so that nobody can hold up a game.
+pub fn keep_time() {
+  while tasks.sleep(1s) is :woke {
+    now = Clock.monotonic()
+    late =
+      shared_state.read(Shared, shop => shop.benches.keys_where((_, bench) => bench.is_late(now)))
+    for bench_name in late {
+      tasks.isolated(() => {
+        shared_state.change(Shared, (shop, tx) => shop.pass_if_late(edit tx, bench_name, now))
+      }) catch why {
+        Log.line("couldn't end a turn at bench {bench_name}: {why}")
+      }
+    }
+  }
+}
+
+fn Bench.is_late(self, now: MonotonicTime) -> Bool { @turn_ends is some(end) and end <= now }
+
+fn Workshop.pass_if_late(edit self, edit tx: Tx, bench_name: Str, now: MonotonicTime) {
+  // The player may have moved since the bench was found.
+  bench = @benches.get(bench_name) else return
+  if not bench.is_late(now) { return }
+  state = bench.game else panic("only a game has turns")
+  name = copy state.robots[state.turn() else panic("a game that's over is cleared away")].name
+  @announce(edit tx, bench_name, "{name} has run out of time.")
+  @make_move(edit tx, name, :pass) catch _ { panic("a robot can always pass on its turn") }
 }
 
 fn Workshop.announce(edit self, edit tx: Tx, bench_name: Str, news: Str) {
