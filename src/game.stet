@@ -29,8 +29,8 @@ pub type Game {
   pub readonly prizes: Map<Square, Prize>,
   scrap: List<Part> = [],  // the parts of arms that were replaced in this shift
   pub readonly round: Int = 1,
-  to_move: List<Size>,  // the seats that have yet to move in this round, in order
-  order: List<Size>,    // every seat, in the order of play for this shift
+  pub readonly to_move: List<Size>,  // the seats that have yet to move in this round, in order
+  order: List<Size>,                 // every seat, in the order of play for this shift
   rng: Rng,
 }
   // No arm ever crosses another.

@@ -229,3 +229,17 @@ test "a game that nobody plays comes to an end" with scenarios {
     expect receive("bob") == ""
   })
 }
+
+test "a new shift is announced with its order, whether a move or a departure brings it"
+    with scenarios {
+  with_server(() => {
+    names = ["ann", "bob", "cy"]
+    begin(names)
+    for turn in 0..23 { _ = send(names[turn % 3], "pass\n") }
+    _ = receive("ann")
+    (line, order) = each(("pass", "cy, bob, ann"), ("leave", "bob, ann"))
+    _ = send("cy", "{line}\n")
+    heard = receive("ann")
+    expect heard.contains("Shift 2 begins.") and heard.contains("order of play is now {order}.\n")
+  })
+}

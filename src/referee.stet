@@ -89,8 +89,12 @@ fn check_is_working(robot: Robot) fails Refused {
   if not robot.is_working() { fail Refused { reason: "your robot is out of the game" } }
 }
 
-fn new_shift(state: Game) -> Text {
-  "Shift {state.shift()} begins: the prizes are back and worth more, and the scrap is on the bench."
+pub fn new_shift(state: Game) -> Text {
+  order = state.to_move.map(seat => state.robots[seat].name).join(", ")
+  """
+    Shift {state.shift()} begins. The prizes are back and worth more, and scrap is on the bench.
+    The order of play is now {order}.
+    """
 }
 
 fn explain_refusal(refusal: Refusal) -> Refused {

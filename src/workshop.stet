@@ -122,7 +122,9 @@ fn Workshop.leave(edit self, edit tx: Tx, name: Str, bench_name: Str) {
   edit state = bench.game else return
   seat = seat_of(state, name)
   was_their_turn = state.turn() == seat
+  shift = state.shift()
   state.retire(seat)
+  if state.shift() != shift { @announce(edit tx, bench_name, referee.new_shift(state)) }
   if was_their_turn { @call_next_turn(edit tx, bench_name) }
 }
 
