@@ -8,6 +8,7 @@ pub const name_rule = "a name is 1 to 12 letters or digits"
 
 pub type Command =
   | help
+  | rules
   | quit
   | benches
   | join(bench: Text)
@@ -25,15 +26,18 @@ pub type Move = set_joints(List<Setting>) | go_to(Square) | fit(List<Part>) | pa
 // A line isn't a command, or it can't be carried out. `reason` is for the player.
 pub data Refused { reason: Text }
 
+pub const rules: Str = embed "rules.txt"
+
 pub const help = """
+  rules            explains the game
   benches          lists the benches
   join NAME        joins a bench, or sets up a new one
   start            starts a game for the 2 to 4 players at your bench
   look             draws the bench
-  reach            lists what you can take, and a way to set your joints for each
+  reach            lists what you can take, with joint settings for each
   reach c9         lists every way to reach a square
-  take left 3 up   sets your joints, from the shoulder out, and takes what's there
-  take c9          the same, with the settings that reach lists for that square
+  take left 3 up   sets your joints from the shoulder out, and takes a part
+  take c9          the same, with the settings that reach lists for c9
   plan S H 4 G     shows what an arm made from your tray would reach
   fit S H 4 G      fits that arm, and it's still your turn
   pass             folds your arm and takes nothing
@@ -46,6 +50,7 @@ pub fn parse(line: Str) -> Command fails Refused {
   words = lowered.words().list()
   match words {
     ["help"] => :help
+    ["rules"] => :rules
     ["quit"] => :quit
     ["benches"] => :benches
     ["join", name] if is_name(name) => :join(name)

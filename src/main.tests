@@ -86,11 +86,12 @@ test "players hear who comes and goes at their own bench" with scenarios {
     gather("oak", ["ann"])
     gather("elm", ["cy"])
     enter("bob")
-    expect send("bob", "join oak\n") == "bob joins bench oak. Here now: ann, bob.\n"
+    arrival = "bob joins bench oak. Here now: ann, bob.\nType start when you're ready.\n"
+    expect send("bob", "join oak\n") == arrival
     expect send("bob", "join elm\n") == "No: you're at bench oak. Type leave first.\n"
     expect send("cy", "benches\n") == "elm: cy\noak: ann, bob\n"
     close("bob")
-    expect receive("ann") == "bob joins bench oak. Here now: ann, bob.\nbob leaves bench oak.\n"
+    expect receive("ann") == "{arrival}bob leaves bench oak.\n"
     expect send("ann", "leave\nbenches\n") == "ann leaves bench oak.\nelm: cy\n"
     expect send("ann", "leave\n") == "No: you aren't at a bench. Type join NAME.\n"
   })
@@ -125,7 +126,8 @@ test "a game needs two players, and then takes no more" with scenarios {
     expect seen_by_bob.starts_with("The game begins. You have 180s for each turn.\n     a   b   c")
     expect seen_by_bob.ends_with("It's ann's turn.\n")
     seen_by_ann = receive("ann")
-    expect seen_by_ann.contains("In reach") and seen_by_ann.ends_with("Your turn, ann.\n")
+    expect seen_by_ann.contains("In reach")
+      and seen_by_ann.ends_with("Your turn, ann: take, plan, fit or pass.\n")
     expect send("ann", "start\n") == "No: the game has already started.\n"
     enter("cy")
     expect send("cy", "benches\n") == "oak: ann, bob (playing)\n"
@@ -148,11 +150,13 @@ test "a game goes on without a player who drops, and their name doesn't get the 
     expect receive("bob") == "cy leaves bench oak.\n"
     close("ann")
     seen = receive("bob")
-    expect seen.contains("A ann: 0 points, out of the game") and seen.ends_with("Your turn, bob.\n")
+    expect seen.contains("A ann: 0 points, out of the game")
+      and seen.ends_with("Your turn, bob: take, plan, fit or pass.\n")
     enter("ann")
     expect send("ann", "join oak\n") == "No: that bench is in the middle of a game.\n"
     _ = send("bob", "leave\n")
-    expect send("ann", "join oak\n") == "ann joins bench oak. Here now: ann.\n"
+    expect send("ann", "join oak\n")
+      == "ann joins bench oak. Here now: ann.\nWait for another player.\n"
   })
 }
 
@@ -172,7 +176,9 @@ test "everyone at the bench hears of a move, and only the mover of a refusal" wi
     expect heard[0].ends_with("takes the gripper at {square}.")
     expect heard[1..] == ["It's bob's turn."]
     seen = receive("bob")
-    expect seen.starts_with(heard[0]) and seen.contains("tray G") and seen.ends_with("bob.\n")
+    expect seen.starts_with(heard[0])
+      and seen.contains("tray G")
+      and seen.ends_with("Your turn, bob: take, plan, fit or pass.\n")
   })
 }
 
@@ -216,7 +222,8 @@ test "a robot passes when its time is up, and talking doesn't buy more" with sce
 
     // The next player gets a whole turn.
     wait(160s)
-    expect send("bob", "pass\n").ends_with("Your turn, bob.\nbob passes.\nIt's ann's turn.\n")
+    expect send("bob", "pass\n")
+      .ends_with("Your turn, bob: take, plan, fit or pass.\nbob passes.\nIt's ann's turn.\n")
   })
 }
 
@@ -241,5 +248,15 @@ test "a new shift is announced with its order, whether a move or a departure bri
     _ = send("cy", "{line}\n")
     heard = receive("ann")
     expect heard.contains("Shift 2 begins.") and heard.contains("order of play is now {order}.\n")
+  })
+}
+
+test "the rules and the help fit an ordinary terminal" with scenarios {
+  with_server(() => {
+    enter("ann")
+    (line, sample) = each(("rules", "An arm lasts 14 turns"), ("help", "take left 3 up"))
+    page = send("ann", "{line}\n")
+    expect page.contains(sample) and page.lines().size < 24
+    expect page.lines().all(row => row.size <= 80)
   })
 }

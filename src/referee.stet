@@ -135,7 +135,7 @@ pub fn briefing(state: Game, seat: Size) -> Text {
   robot = state.robots[seat]
   var lines: List<Text> = [drawing.whole(state), list_offers(state, seat, robot.arm)]
   if wear_warning(robot, state.round) is some(warning) { lines.push(warning) }
-  lines.push("Your turn, {robot.name}.")
+  lines.push("Your turn, {robot.name}: take, plan, fit or pass.")
   lines.join("\n")
 }
 

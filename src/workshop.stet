@@ -43,7 +43,7 @@ pub fn new(turn_time: Duration) -> SharedState<Workshop> {
 pub fn Workshop.enter(edit self, edit tx: Tx, name: Str) -> Bool {
   if @players.has(name) { return false }
   @players.put(name, Player {})
-  @tell(edit tx, name, "Hello, {name}. Type join NAME to go to a bench, or help for more.")
+  @tell(edit tx, name, "Hello, {name}. Type rules, help, or join NAME to go to a bench.")
   true
 }
 
@@ -55,6 +55,7 @@ pub fn Workshop.exit(edit self, edit tx: Tx, name: Str) {
 pub fn Workshop.run(edit self, edit tx: Tx, name: Str, asked: Command) fails Refused {
   match asked {
     :help => @tell(edit tx, name, command.help)
+    :rules => @tell(edit tx, name, command.rules.trim_end())
     :quit => {
       @tell(edit tx, name, "Goodbye.")
       @players.at_to_edit(name).outbox.is_last = true
@@ -108,7 +109,13 @@ fn Workshop.join(edit self, edit tx: Tx, name: Str, bench_name: Str) fails Refus
 
   if bench.players.size >= game.max_robots { fail Refused { reason: "that bench is full" } }
   bench.players.push(name)
-  news = "{name} joins bench {bench_name}. Here now: {bench.players.join(", ")}."
+  next = if bench.players.size < game.min_robots {
+    "Wait for another player."
+  } else {
+    "Type start when you're ready."
+  }
+
+  news = "{name} joins bench {bench_name}. Here now: {bench.players.join(", ")}.\n{next}"
   @players.at_to_edit(name).bench = bench_name
   @announce(edit tx, bench_name, news)
 }
