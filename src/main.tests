@@ -260,3 +260,16 @@ test "the rules and the help fit an ordinary terminal" with scenarios {
     expect page.lines().all(row => row.size <= 80)
   })
 }
+
+test "a player who stops reading holds up nobody, and is dropped" with scenarios {
+  with_server(() => {
+    gather("oak", ["deaf", "ann"])
+    for _ in 0..30 {
+      heard = send("ann", "leave\njoin oak\n".repeat(60))
+      expect heard.count("ann joins bench oak.") == 60
+    }
+
+    expect receive("deaf").ends_with("You fell too far behind. Goodbye.\n")
+    expect receive("ann") == "deaf leaves bench oak.\n"
+  })
+}

@@ -7,6 +7,9 @@ import ./grid { Square }
 import ./pose { Collision, Setting, WrongSettings }
 import ./reach { Reach }
 
+// Any more settings than this wouldn't fit in half of an 80-column line.
+const max_spelled_out = 5
+
 // Something that can be taken, and the shortest way to it.
 data Offer { haul: Haul, way: Reach }
 
@@ -195,11 +198,18 @@ fn offers(state: Game, seat: Size, with_arm: Arm) -> List<Offer> {
 
 fn list_offers(state: Game, seat: Size, with_arm: Arm) -> Text {
   entries = offers(state, seat, with_arm).map(offer => {
-    "{offer.way.tip.name().pad_end(4)}{name_of(offer.haul).pad_end(8)}{in_words(offer.way.settings)}"
+    settings = offer.way.settings
+    words = if settings.size <= max_spelled_out {
+      in_words(settings)
+    } else {
+      in_initials(settings)
+    }
+
+    "{offer.way.tip.name().pad_end(4)}{name_of(offer.haul).pad_end(8)}{words}"
   })
 
   if entries.is_empty() { return "Nothing is in reach." }
-  var lines: List<Text> = ["In reach, with settings for {joints(with_arm)}:"]
+  var lines: List<Text> = ["In reach (settings: {joints(with_arm)}):"]
   height = entries.size.ceil_div(2)
   for at, entry in entries[..height] {
     lines.push("  {entry.pad_end(37)} {entries.get(at + height) else ""}".trim_end())
@@ -216,7 +226,7 @@ fn name_of(haul: Haul) -> Str {
 }
 
 fn joints(of_arm: Arm) -> Text {
-  names = of_arm.parts.filter(part => part is :hinge | :slider).map(part => ", {part.name}")
+  names = of_arm.parts.filter(part => part is :hinge | :slider).map(part => " {part.name}")
   "shoulder{names.join("")}"
 }
 
@@ -227,4 +237,8 @@ fn in_words(settings: [Setting]) -> Text {
       :slide(length) => "{length}"
     })
     .join(" ")
+}
+
+fn in_initials(settings: [Setting]) -> Text {
+  in_words(settings).words().map(word => word.first_bytes(1)).join(" ")
 }

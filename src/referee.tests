@@ -5,7 +5,7 @@ fn new_game() -> Game { Game.new(["ann", "bob", "cy", "dee"], 1) }
 
 test "what's in reach is listed by kind, each with its settings" {
   expect answer(new_game(), 0, :reach) == """
-    In reach, with settings for shoulder, slider, hinge:
+    In reach (settings: shoulder slider hinge):
       d9  gripper up 2 left                 g9  slider  right 1 up
       h9  gripper up 2 right                i9  slider  right 3 up
       d10 hinge   up 1 left                 h10 rod3    up 1 right
@@ -53,7 +53,7 @@ test "a move that's refused says why" {
   var state = new_game()
   expect type_line(edit state, 1, "take up") == "it isn't your turn"
   for (line, reason) in [
-    ("take up", "your arm needs a setting for each of: shoulder, slider, hinge"),
+    ("take up", "your arm needs a setting for each of: shoulder slider hinge"),
     ("take down 1 left", "your arm would go off the bench"),
     ("take up 3 left", "your arm would hit the post or stand at f8"),
     ("take left 3 right", "your arm would cross itself at d11"),
@@ -78,7 +78,7 @@ test "a robot collects an arm, fits it and wins a prize" {
   }
 
   expect type_line(edit state, 0, "plan 1 h 2 3 g").starts_with(
-    "That arm would last 9 turns.\nIn reach, with settings for shoulder, hinge:\n  e6  silver  left up"
+    "That arm would last 9 turns.\nIn reach (settings: shoulder hinge):\n  e6  silver  left up"
   )
   expect type_line(edit state, 0, "fit 1 h 2 3 g")
     == "ann fits a new arm, 1 H 2 3 G, good for 9 turns."
@@ -104,4 +104,13 @@ test "a player is warned before their arm wears out" {
   _ = make(edit state, 0, :pass)
   expect briefing(state, 0).contains("this is your arm's last turn")
   expect make(edit state, 0, :pass) == "ann passes.\nann's arm has worn out."
+}
+
+test "the arm with the most joints has a list that fits 80 columns" {
+  var state = Game.new(["ann", "bob"], 1)
+  state.retire(1)
+  most_joints = Arm.assemble([:slider, :hinge, :slider, :hinge, :slider, :hinge, :slider, :gripper])
+  listing = list_offers(state, 0, most_joints)
+  expect listing.lines()[1].starts_with("  f6  gold")
+  expect listing.lines().all(line => line.size <= 80)
 }

@@ -14,7 +14,7 @@ pub fn options(turn_time: Duration) -> listener.Options {
     idle_timeout: 1h + turn_time * 7,
     shutdown_timeout: 4s,
     files_per_connection: 0,
-    memory_per_connection: 64 << 10,
+    memory_per_connection: 192 << 10,  // a full outbox, another being sent, and a game
     limits: tasks.Limits { cpu: :per_slice(10s), memory: 16 << 20 },
   }
 }

@@ -8,7 +8,7 @@ import ./game { Game }
 import ./referee
 
 // A player who falls further behind than this is disconnected.
-const max_outbox_size = 256 << 10
+const max_outbox_size = 64 << 10
 
 const max_benches_listed = 50
 const output_added = tasks.Notify.new()
