@@ -37,6 +37,12 @@ pub type Game {
   claim are_apart(@robots)
   // A robot whose arm has worn out never gets a turn.
   claim every seat in @to_move { seat < @robots.size and @robots[seat].is_working() }
+  // A robot that's out stays out, and keeps its points.
+  claim every method {
+    @robots.size == (old @robots).size and every seat, was in old @robots {
+      was.is_working() or (not @robots[seat].is_working() and @robots[seat].points == was.points)
+    }
+  }
   // Each part is in one place at a time: nothing that happens makes one or loses one.
   claim every method {
     every kind: Part { @total(kind) == (old self).total(kind) }
@@ -131,6 +137,11 @@ pub fn Game.pick_up(edit self, seat: Size, settings: [Setting]) -> Haul
       :part(part) => (old @bench).get(tip) == part
       :prize(prize, _) => (old @prizes).get(tip) == prize
     }
+  }
+
+  // The arm stays on those squares, so they're the ones that other arms are kept off.
+  claim if succeeds and @robots[seat].is_working() {
+    @robots[seat].covered == (old self).path_for(seat, settings)[1..]
   }
 
   // The robot gets that one thing, and its arm wears by a turn.
@@ -241,6 +252,11 @@ fn without(tray: [Part], parts: [Part]) -> List<Part> fails Refusal {
 
 // Folds the arm and takes nothing. That wears it as much as any other turn.
 pub fn Game.pass(edit self, seat: Size) fails Refusal {
+  claim succeeds == ((old self).turn() == seat)
+  claim if succeeds {
+    @robots[seat].turns_left == (old @robots)[seat].turns_left - 1
+  }
+
   claim if fails { identical(self, old self) }
 
   if @turn() != seat { fail Refusal.not_your_turn }

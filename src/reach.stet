@@ -25,6 +25,8 @@ fn search(
   settings: [Setting],
   others: [Square],
 ) {
+  claim terminates
+
   part = parts.first()
     else return found.push(Reach { tip: path[path.size - 1], length: path.size - 1, settings })
 
