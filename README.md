@@ -1,6 +1,66 @@
 # Build Your Next Arm
 
-A drafting game for two to four robots, played over TCP with any line-by-line client.
+A drafting game for two to four players, over TCP. Your robot can take only the parts that its
+present arm can reach, and those parts become its next arm. Fit that one before the old one wears
+out, and make it good enough to get at the prizes in the middle of the bench.
+
+## Running it
 
     stet build
     tmp/main --listen 127.0.0.1:7000
+
+Each player connects with a line-by-line client, such as `nc 127.0.0.1 7000`, and types a name and
+then `join oak`, or any other name for a bench. Once two to four are there, one of them types
+`start`. A player has three minutes for a turn, which `--turn-time 90s` changes. There are no
+passwords, and nothing is saved.
+
+## Playing
+Type `rules` for [the rules](src/rules.txt), and `help` for the commands. On your turn you're sent
+the bench, which is different in each game, and a list of what you can reach.
+
+         a   b   c   d   e   f   g   h   i   j   k
+     1   .  (C)======1===2==[C]  S   .   2   H   .    Round 2 of 24, shift 1 of 3
+     2   H   G   2   3   H   H   4   H   4   G   1
+     3   2   4   S   G   S   H   S   G   S   2   .    1 2 3 4  rods
+     4   .   H   G   3   S   #   G   3   G   3   1    S        slider, 1 to 3
+     5   S   4   S   G   *   $   *   S   S   H   2    H        hinge
+     6  [B]  H   H   #   $   @   $   #   H   H  [D]   G        gripper
+     7  |2|  H   S   S   *   $   *   G   S   4   S    #        post
+     8  |1|  3   G   3   G   #   S   3   G   H   .
+     9  | |  2  (A)  G   S   H   S   G   S   4   2    *        bronze, 2 points
+    10  (B)  G  |4|  H   4   H   H   3   2   G   H    $        silver, 3 points
+    11   .   H  +2=======S==[A]  2   1   .   1   .    @        gold, 7 points
+
+`[A]` is a robot and `(A)` is its gripper. Its arm is `S H 2 G`: a slider, a hinge, a rod of 2 and
+a gripper. It has just taken what was on c9, by pointing its shoulder left, sliding out 3 and
+pointing its hinge up.
+
+| Type | To |
+|-|-|
+| `take left 3 up` | set your joints, from the shoulder out, and take what the arm ends on |
+| `take c9` | do the same, with the settings that were listed for c9 |
+| `reach c9` | see every way to get there, since one may block a rival better |
+| `plan 1 H 4 G` | see what an arm made of those parts from your tray would reach |
+| `fit 1 H 4 G` | fit it, and carry on with your turn |
+| `pass` | take nothing |
+
+`1 H 4 G` reaches a bronze. The gold takes two hinges, as in `1 H 2 3 H 1 G`.
+
+## What's proved
+These hold for every game, whatever is played.
+- Whatever a robot takes lay on the very square where its present arm ends. Rods don't
+  stretch, and an arm bends only at its hinges.
+- No two arms ever share a square.
+- Every arm ends in a gripper, and a replacement is made only of parts from the robot's own tray.
+- No part is copied or lost: the number of each kind on the bench, in trays, in arms and in the
+  scrap never changes.
+- Each take or pass wears the arm by one turn, and a robot whose arm has worn out never moves again.
+- Only the robot whose turn it is can take, fit or pass, and a refused move leaves the game as it was.
+
+## What's only tested
+- That every fair move is accepted, and that the list of what's in reach is exact. Whole games are
+  compared with a separate model of the geometry.
+- How long an arm lasts, that it can't cross itself, that what's taken leaves its square, what
+  prizes are worth, the order of play and who wins.
+- Everything around the game: reading commands, matching players to robots, the drawing, the turn
+  clock and dropped connections. test/run.stet plays 200 games at once against the built server.
