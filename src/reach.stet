@@ -17,6 +17,7 @@ pub fn all(arm: Arm, stand: Square, others: [Square]) -> List<Reach> {
 }
 
 // Tries each setting of the parts that are left, for an arm that has come as far as `path`.
+// allow(deep-input): it goes one level deeper for each part, and an arm has at most eight.
 fn search(
   edit found: List<Reach>,
   parts: [Part],
