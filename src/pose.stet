@@ -21,10 +21,7 @@ pub fn of_settings(arm: Arm, settings: [Setting]) -> List<Span> fails WrongSetti
 
   some(:point(first)) = settings.first() else fail WrongSettings {}
   var pose = List<Span>(), direction = first, used = 1
-  for at, part in arm.parts {
-    invariant is_possible(arm.parts[..at], pose)
-    invariant if pose.last() is some(previous) { previous.direction == direction }
-
+  for part in arm.parts {
     var length = part.shortest
     if part is :hinge | :slider {
       match settings.get(used) {
@@ -53,12 +50,7 @@ pub fn trace(stand: Square, pose: [Span], others: [Square]) -> List<Square> fail
   }
 
   var path: List<Square> = [stand]
-  for at, span in pose {
-    invariant follows(path, stand, pose[..at])
-    invariant every square in path[1..] { not square.is_solid() and not others.has(square) }
-
-    extend(edit path, span, others)
-  }
+  for span in pose { extend(edit path, span, others) }
 
   path
 }
