@@ -1,7 +1,7 @@
 // Plays whole games through the referee, and checks each step against the brief's rules. The
 // geometry here is written from the rules page, and shares no code with the game's.
 import random
-import ./arm { Part }
+import ./arm { Arm, Part }
 import ./command
 import ./game { Game, Robot }
 import ./grid { Square }
@@ -84,6 +84,75 @@ fn type_line(edit state: Game, seat: Size, line: Str) -> Text? {
   }
 }
 
+// One entry in a list of what's in reach.
+data Entry { square: Square, thing: Text, words: List<Text> }
+
+// Reads the entries that follow a list's heading.
+fn entries(reply: Str) -> List<Entry> {
+  var found = List<Entry>()
+  for word in (reply.cut_text("):").1 else "").words() {
+    if Square.parse(word) is some(square) {
+      found.push(Entry { square, thing: "", words: [] })
+    } else {
+      edit entry = found[found.size - 1]
+      if entry.thing == "" { entry.thing = word } else { entry.words.push(word) }
+    }
+  }
+
+  found
+}
+
+fn Entry.spelled_out(self) -> Text {
+  @words.map(word => headings.first_where(((name, _)) => name[..1] == word)?.0 else word).join(" ")
+}
+
+fn fair_attempts(state: Game, seat: Size, robot: Robot) -> List<(Square, Attempt)> {
+  attempts(robot).filter_map(attempt => (try target(state, seat, attempt), attempt))
+}
+
+// A list has each square that can be taken, once, with what lies there and a shortest way to it.
+fn check_list(state: Game, listed: [Entry], fair: [(Square, Attempt)]) {
+  squares = Set.of(fair.map(((square, _)) => square))
+  expect Set.of(listed.map(entry => entry.square)) == squares and listed.size == squares.size
+  for entry in listed {
+    expect entry.thing
+      == (state.bench.get(entry.square)?.name else state.prizes.get(entry.square)?.name else "")
+    ways = fair.filter(((square, _)) => square == entry.square).map(((_, attempt)) => attempt)
+    words = entry.spelled_out()
+    shortest = ways.map(way => way.covered.size).min()
+    expect ways.first_where(way => way.words == words)?.covered.size == shortest
+  }
+}
+
+// Typing an entry back in takes its square, and naming just the square makes the very same move.
+fn check_entry(state: Game, seat: Size, entry: Entry, fair: [(Square, Attempt)]) {
+  name = entry.square.name()
+  var by_settings = copy state, by_square = copy state
+  news = type_line(edit by_settings, seat, "take {entry.words.join(" ")}") else "refused"
+  expect news.contains(" sets {entry.spelled_out()} and takes the {entry.thing} at {name}")
+  expect type_line(edit by_square, seat, "take {name}") == news
+  expect by_square.robots == by_settings.robots
+
+  // Asking about the square gives every way to it, beginning with that one.
+  var asked = copy state
+  reply = type_line(edit asked, seat, "reach {name}") else "refused"
+  ways = reply.lines()[1..].map(line => Text(line.trim()))
+  expect ways.first() == entry.spelled_out()
+  expect ways.sorted()
+    == fair.filter(((square, _)) => square == entry.square).map(((_, way)) => way.words).sorted()
+}
+
+// A plan shows what the arm would reach as the other arms now lie, whoever's turn it is. Returns
+// that list, which is empty if the plan was refused.
+fn check_plan(state: Game, seat: Size, parts: Str) -> List<Entry> {
+  var asked = copy state
+  listed = entries(type_line(edit asked, seat, "plan {parts}") else return [])
+  planned = Arm.assemble(parts.words().map(word => Part.parse(word) else panic("not a part")))
+  robot = Robot { ..state.robots[seat], arm: planned }
+  check_list(state, listed, fair_attempts(state, seat, robot))
+  listed
+}
+
 // Strings together some of the tray, with a hinge wherever one will go.
 fn design(tray: [Part], edit rng: random.Rng) -> Text {
   var segments = tray.filter(part => part is not :hinge | :gripper)
@@ -106,10 +175,12 @@ fn play_turn(edit state: Game, seat: Size, edit rng: random.Rng) {
   var tries = attempts(robot)
   rng.shuffle(edit tries)
 
-  // The list has every square that can be taken, and no other.
-  listing = type_line(edit state, seat, "reach") else panic("reach was refused")
-  listed = Set.of(listing.words().filter_map(word => Square.parse(word)))
-  expect listed == Set.of(tries.filter_map(attempt => target(state, seat, attempt)))
+  listed = entries(type_line(edit state, seat, "reach") else panic("reach was refused"))
+  fair = fair_attempts(state, seat, robot)
+  check_list(state, listed, fair)
+  if rng.choice(listed) is some(entry) { check_entry(state, seat, entry, fair) }
+  planner = rng.below(state.robots.size)
+  _ = check_plan(state, planner, design(state.robots[planner].tray, edit rng))
 
   // Go for a gripper if there's none in the tray, and then for a prize.
   tries.sort_by(attempt => match target(state, seat, attempt) {
@@ -181,4 +252,40 @@ test "whole games keep to the rules" {
   // These show that the games got far enough to try something.
   expect games.any(ended => ended.round == 24)
   expect games.any(ended => ended.robots.any(robot => robot.points > 0))
+}
+
+// Returns a game in which it's ann's turn, her tray holds S H S H S G, and bob's arm lies down the
+// left edge to c9. drawing.tests shows the bench as it began.
+fn game_with_full_tray() -> Game {
+  var state = Game.new(["ann", "bob", "cy"], 1)
+  state.retire(2)
+  for square in ["d9", "d10", "b11", "e9", "g9", "i9"] {
+    expect type_line(edit state, 0, "take {square}") is not none
+    expect type_line(edit state, 1, if square == "i9" { "take c9" } else { "pass" }) is not none
+  }
+
+  state
+}
+
+test "every entry can be typed back in, whether it's in words or in initials" {
+  var state = game_with_full_tray()
+  (parts, has_initials) = each(("s h s s g", false), ("s h s h s g", true))
+  expect type_line(edit state, 0, "fit {parts}") is not none
+  listed = entries(type_line(edit state, 0, "reach") else panic("reach was refused"))
+  expect listed.size > 20 and listed.all(entry => (entry.words[0].size == 1) == has_initials)
+  fair = fair_attempts(state, 0, state.robots[0])
+  check_list(state, listed, fair)
+  for entry in listed { check_entry(state, 0, entry, fair) }
+}
+
+test "a plan leaves out what another arm blocks, and lists what the fitted arm then does" {
+  var state = game_with_full_tray()
+  blocked = check_plan(state, 0, "s h s h s g")
+  expect not blocked.any(entry => entry.square.name() == "b9")
+  var unblocked = copy state
+  unblocked.retire(1)
+  expect check_plan(unblocked, 0, "s h s h s g").any(entry => entry.square.name() == "b9")
+
+  expect type_line(edit state, 0, "fit s h s h s g") is not none
+  expect entries(type_line(edit state, 0, "reach") else "") == blocked
 }
