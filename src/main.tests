@@ -227,6 +227,69 @@ test "a robot passes when its time is up, and talking doesn't buy more" with sce
   })
 }
 
+// Takes the first part of this kind that's listed for the player.
+fn take_one(name: Str, kind: Str) {
+  screen = send(name, "reach\n")
+  words = screen.cut_last(':').1?.words().list() else panic("there's no list")
+  at = words.find_where(word => word == kind) else panic("no {kind} is in reach")
+  expect send(name, "take {words[at - 1]}\n").contains("{name} sets ")
+}
+
+test "a fitting is news for everyone, and the turn goes on with the time that it had left"
+    with scenarios {
+  with_server(() => {
+    begin(["ann", "bob"])
+    for kind in ["gripper", "slider"] {
+      take_one("ann", kind)
+      _ = send("bob", "pass\n")
+    }
+
+    wait(170s)
+    _ = receive("ann")
+    expect send("ann", "plan s g\n").starts_with("That arm would last 12 turns.")
+    expect send("ann", "fit 4 g\n") == "No: your tray is short of a rod4.\n"
+    news = "ann fits a new arm, S G, good for 12 turns.\n"
+    seen = send("ann", "fit s g\n")
+    expect seen.starts_with(news) and seen.contains("arm S G (12 turns left), tray empty")
+    expect seen.ends_with("Your turn, ann: take, plan, fit or pass.\n")
+    expect receive("bob") == news
+    wait(5s)
+    expect receive("ann") == ""
+    wait(5s)
+    expect receive("ann") == "ann has run out of time.\nann passes.\nIt's bob's turn.\n"
+  })
+}
+
+test "a player who is waiting is answered about their own robot" with scenarios {
+  with_server(() => {
+    begin(["ann", "bob"])
+    take_one("ann", "gripper")
+    _ = send("bob", "pass\n")
+    take_one("ann", "slider")
+
+    // It's bob's turn. His arm is at the top of the bench, and his tray is empty.
+    rows = listed_squares(send("ann", "reach\n")).filter_map(name => Square.parse(name)?.row)
+    expect rows.size > 0 and rows.all(row => row > 5)
+    expect send("ann", "plan s g\n").starts_with("That arm would last")
+    expect send("ann", "fit s g\n") == "No: it isn't your turn.\n"
+  })
+}
+
+test "each bench has its own game and its own clock" with scenarios {
+  with_server(() => {
+    begin(["ann", "bob"])
+    wait(100s)
+    gather("elm", ["cy", "dee"])
+    _ = send("cy", "start\n")
+    at_oak = send("ann", "look\n")
+    at_elm = send("cy", "look\n")
+    expect at_oak.lines()[..12] != at_elm.lines()[..12]
+    wait(100s)
+    expect receive("ann") == "ann has run out of time.\nann passes.\nIt's bob's turn.\n"
+    expect send("cy", "look\n") == at_elm
+  })
+}
+
 test "a game that nobody plays comes to an end" with scenarios {
   scenarios.run(main, settings: ["--listen", "127.0.0.1:8090", "--turn-time", "2s"], () => {
     begin(["ann", "bob"])
