@@ -336,3 +336,33 @@ test "a player who stops reading holds up nobody, and is dropped" with scenarios
     expect receive("ann") == "deaf leaves bench oak.\n"
   })
 }
+
+test "a line may have 256 bytes, and no more" with scenarios {
+  with_server(() => {
+    enter("ann")
+    expect send("ann", "{"help".pad_end(256)}\n").contains("join NAME")
+    reply = write_bytes("ann", "{"help".pad_end(257)}\n", 1s)
+    expect reply.bytes() == "That line was too long. Goodbye.\n"
+    expect reply.is_closed()
+  })
+}
+
+test "a player may be silent for an hour and seven turns, whatever they hear" with scenarios {
+  with_server(() => {
+    gather("oak", ["ann"])
+    wait(80m, jumps: 10)
+    gather("oak", ["bob"])
+    expect receive("ann").starts_with("bob joins")
+    wait(1m)
+    expect receive("ann") == "You've been silent for too long. Goodbye.\n"
+    expect receive("bob") == "ann leaves bench oak.\n"
+  })
+}
+
+test "a turn can't be shorter than a second" with scenarios {
+  scenarios.run(main, autostart: false, () => {
+    since = checkpoint()
+    _ = scenarios.start(["--listen", "127.0.0.1:8090", "--turn-time", "999ms"])
+    expect since.exit_codes() == [2]
+  })
+}

@@ -1,4 +1,4 @@
-// These reach moments that are too brief for main.tests to hit.
+// These call the workshop directly, for exact moments and sizes that are hard to hit over a socket.
 
 fn run_line(name: Str, line: Str) {
   shared_state.change(Shared, (shop, tx) => shop.run(edit tx, name, command.parse(line)))
@@ -39,4 +39,31 @@ test "the clock leaves alone a late bench that has just emptied" with Shared = n
   shared_state.change(Shared, (shop, tx) => shop.pass_if_late(edit tx, "oak", found_late_at))
   run_line("bob", "benches")
   expect heard_by("bob") == "There are no benches yet. Type join NAME to set one up.\n"
+}
+
+test "the first 50 benches are listed by name, and the rest are counted" with Shared = new(3m) {
+  bench_count = each(50, 52)
+  for n in reverse 0..bench_count {
+    expect shared_state.change(Shared, (shop, tx) => shop.enter(edit tx, "p{n}"))
+    run_line("p{n}", "join b{n.zero_pad(2)}")
+  }
+
+  _ = heard_by("p0")
+  run_line("p0", "benches")
+  listed = List.filled_by(50, n => "b{n.zero_pad(2)}: p{n}\n").join("")
+  expect heard_by("p0") == if bench_count == 50 { listed } else { "{listed}and 2 more\n" }
+}
+
+test "64 KB of messages may wait for a player, and nothing follows the goodbye"
+    with Shared = new(3m) {
+  gather(["ann"])
+  _ = heard_by("ann")
+  backlog = "x".repeat(64 * 1024 - 2)
+  for message in [backlog, "y", "z", "unheard"] {
+    shared_state.change(Shared, (shop, tx) => shop.tell(edit tx, "ann", message))
+  }
+
+  outbox = shared_state.change(Shared, (shop, _) => shop.take_outbox("ann"))
+  expect outbox.text.strip_prefix(backlog) == "\ny\nYou fell too far behind. Goodbye.\n"
+  expect outbox.is_last
 }
