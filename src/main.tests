@@ -210,6 +210,22 @@ test "a game ends, and the next begins with another player" with scenarios {
   })
 }
 
+test "the next player begins a rematch, whoever has left" with scenarios {
+  with_server(() => {
+    names = ["ann", "bob", "cy", "dee"]
+    begin(names)
+    (leavers, next) = each(("ann", "bob"), ("bob", "cy"), ("dee", "bob"), ("ann bob", "cy"))
+    for name in leavers.words() { close(name) }
+    for _ in 0..20 {
+      for name in names.filter(name => not leavers.contains(name)) { _ = send(name, "pass\n") }
+    }
+
+    expect send("cy", "start\n").contains("The game begins.")
+    _ = receive(next)
+    expect send(next, "pass\n").starts_with("{next} passes.")
+  })
+}
+
 test "a robot passes when its time is up, and talking doesn't buy more" with scenarios {
   with_server(() => {
     begin(["ann", "bob", "cy"])

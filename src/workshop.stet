@@ -175,8 +175,9 @@ fn Workshop.call_next_turn(edit self, edit tx: Tx, bench_name: Str) {
   seat = state.turn() else {
     @announce(edit tx, bench_name, referee.verdict(state))
 
-    // The next player goes first in the next game.
-    @benches.put(bench_name, Bench { players: bench.players[1..] + bench.players[..1] })
+    // The next player goes first in the next game. If this game's first has left, they already do.
+    next = if bench.players[0] == state.robots[0].name { 1 } else { 0 }
+    @benches.put(bench_name, Bench { players: bench.players[next..] + bench.players[..next] })
     return
   }
 
