@@ -170,7 +170,8 @@ fn design(tray: [Part], edit rng: random.Rng) -> Text {
   "{words}gripper"
 }
 
-fn play_turn(edit state: Game, seat: Size, edit rng: random.Rng) {
+// Returns the square that the robot took something from, unless it passed.
+fn play_turn(edit state: Game, seat: Size, edit rng: random.Rng) -> Square? {
   robot = copy state.robots[seat]
   var tries = attempts(robot)
   rng.shuffle(edit tries)
@@ -214,33 +215,89 @@ fn play_turn(edit state: Game, seat: Size, edit rng: random.Rng) {
       expect state.bench.size + state.prizes.size == was.bench.size + was.prizes.size - 1
     }
 
-    return
+    return square
   }
 
   expect type_line(edit state, seat, "pass") is not none
+  none
+}
+
+// Whose turn it is, and what each robot has to show for its turns, as the rules page has it.
+data Ledger {
+  round: Int = 1,
+  order: List<Size>,
+  waiting: List<Size>,
+  turns_left: List<Int>,
+  points: List<Int>,
+  won: List<Square> = [],  // the prizes that have gone in this shift
+}
+
+fn Ledger.new(robot_count: Size) -> Ledger {
+  order = List.filled_by(robot_count, seat => Size(seat))
+  Ledger {
+    order,
+    waiting: order,
+    turns_left: List.filled(robot_count, 10),
+    points: List.filled(robot_count, 0),
+  }
+}
+
+fn Ledger.score(edit self, seat: Size, square: Square) {
+  (x, y) = ((square.column - 5).abs(), (square.row - 5).abs())
+  if x > 1 or y > 1 { return }
+  expect not @won.has(square)
+  @won.push(square)
+  @points[seat] += [7, 3, 2][x + y] * if @round > 16 { 3 } else if @round > 8 { 2 } else { 1 }
+}
+
+// This seat has moved or left.
+fn Ledger.move_on(edit self, seat: Size) {
+  @waiting.retain(other => other != seat)
+  if @round > 16 and @won.size == 9 { return @waiting.clear() }
+  if not @waiting.is_empty() or @round == 24 or @turns_left.sum() == 0 { return }
+  if @round is 8 | 16 {
+    was = copy @order
+    @order = was.sorted_by(each => (@points[each], -(was.find(each) else panic("no seat"))))
+    @won.clear()
+  }
+
+  @round += 1
+  @waiting = @order.filter(each => @turns_left[each] > 0)
 }
 
 // Returns the game as it ends.
 fn play_game(robot_count: Size, seed: u64) -> Game {
   names: List<Text> = ["ann", "bob", "cy", "dee"]
   var state = Game.new(names[..robot_count], seed), rng = random.new(seed)
-  var turns_left = List.filled(robot_count, 10), turns = 0
-  while state.turn() is some(seat) {
-    expect turns_left[seat] > 0
-    if turns_left[seat] == 1 or rng.below(12) == 0 {
-      parts = design(state.robots[seat].tray, edit rng)
-      if type_line(edit state, seat, "fit {parts}") is not none {
-        turns_left[seat] = 14 - parts.words().count()
+  var ledger = Ledger.new(robot_count)
+  while ledger.waiting.first() is some(seat) {
+    if rng.below(100) == 0 {
+      leaver = Size(rng.below(robot_count))
+      state.retire(leaver)
+      ledger.turns_left[leaver] = 0
+      ledger.move_on(leaver)
+    } else {
+      if ledger.turns_left[seat] == 1 or rng.below(12) == 0 {
+        parts = design(state.robots[seat].tray, edit rng)
+        if type_line(edit state, seat, "fit {parts}") is not none {
+          ledger.turns_left[seat] = 14 - parts.words().count()
+        }
       }
+
+      if play_turn(edit state, seat, edit rng) is some(square) { ledger.score(seat, square) }
+      ledger.turns_left[seat] -= 1
+      ledger.move_on(seat)
     }
 
-    play_turn(edit state, seat, edit rng)
-    turns_left[seat] -= 1
-    turns += 1
-    expect turns <= 24 * robot_count
-    expect state.robots.map(robot => Int(robot.turns_left)) == turns_left
+    expect state.to_move == ledger.waiting and state.round == ledger.round
+    expect state.robots.map(robot => Int(robot.turns_left)) == ledger.turns_left
+    expect state.robots.map(robot => robot.points) == ledger.points
+    expect state.prizes.size + ledger.won.size == 9
   }
 
+  best = ledger.points.max() else panic("there are no robots")
+  winners = ledger.order.sorted().filter(seat => best > 0 and ledger.points[seat] == best)
+  expect state.leaders().map(robot => robot.name) == winners.map(seat => names[seat])
   state
 }
 
@@ -252,6 +309,13 @@ test "whole games keep to the rules" {
   // These show that the games got far enough to try something.
   expect games.any(ended => ended.round == 24)
   expect games.any(ended => ended.robots.any(robot => robot.points > 0))
+}
+
+type RobotCount = Size where 2 <= it <= 4
+
+test "a game on any bench keeps to the rules" (robot_count: RobotCount, seed: u64) {
+  set_time_limit(120s)
+  expect play_game(robot_count, seed).turn() is none
 }
 
 // Returns a game in which it's ann's turn, her tray holds S H S H S G, and bob's arm lies down the
