@@ -11,9 +11,11 @@ test "a new bench has the whole supply, and looks the same from every side" (see
   }
 }
 
-test "every robot starts within reach of two grippers" (seed: u16, side: Side) {
+test "every robot starts within reach of two grippers, hinges and sliders" (seed: u16, side: Side) {
   var rng = random.new(seed)
   bench = strew(edit rng)
   tips = Set.of(reach.all(Arm.starter(), side.stand, []).map(way => way.tip))
-  expect tips.count(tip => bench.get(tip) == :gripper) >= 2
+  for kind in [Part.gripper, Part.hinge, Part.slider] {
+    expect tips.count(tip => bench.get(tip) == kind) >= 2
+  }
 }

@@ -34,6 +34,9 @@ test "a robot that's out can still look" {
   state.retire(2)
   expect answer(state, 2, :look).contains("C cy: 0 points, out of the game")
   expect answer(state, 2, :reach) fails Refused { reason: "your robot is out of the game" }
+  for line in ["reach e3", "plan 2 g", "take e3", "fit 2 g", "pass"] {
+    expect type_line(edit state, 2, line) == "your robot is out of the game"
+  }
 }
 
 // Types a line for this seat, and returns the news, the answer or the reason for refusing it.
@@ -59,7 +62,12 @@ test "a move that's refused says why" {
     ("take left 3 right", "your arm would cross itself at d11"),
     ("take left 3 left", "your arm would end on a11, where there's nothing"),
     ("take a11", "your arm would end on a11, where there's nothing"),
+    ("take f6", "your arm can't end on f6"),
     ("fit 2", "an arm needs a gripper"),
+    ("fit g 2", "an arm has one gripper, and it comes last"),
+    ("fit g", "an arm needs a rod or a slider"),
+    ("plan 2 h g", "a hinge needs a rod or a slider on each side"),
+    ("fit 1 1 1 1 1 1 1 1 g", "an arm has at most 8 parts"),
     ("fit 2 g", "your tray is short of a rod2"),
     ("plan 2 g", "your tray is short of a rod2"),
   ] {
@@ -104,6 +112,40 @@ test "a player is warned before their arm wears out" {
   _ = make(edit state, 0, :pass)
   expect briefing(state, 0).contains("this is your arm's last turn")
   expect make(edit state, 0, :pass) == "ann passes.\nann's arm has worn out."
+}
+
+test "there's no warning about an arm that lasts to the end of the game" {
+  robot = Robot { ..new_game().robots[0], turns_left: each(1, 4) }
+  last_round_to_warn = 24 - robot.turns_left
+  expect wear_warning(robot, last_round_to_warn) is not none
+  expect wear_warning(robot, last_round_to_warn + 1) is none
+}
+
+test "robots that tie share the win" {
+  var state = new_game()
+  state.retire(1)
+  state.retire(3)
+
+  // Half a turn of the bench puts each of ann's squares in cy's place.
+  for (by_ann, by_cy) in [
+    ("take d9", "take h3"),
+    ("take d10", "take h2"),
+    ("take j11", "take b1"),
+    ("take c11", "take i1"),
+    ("take h10", "take d2"),
+  ] {
+    _ = type_line(edit state, 0, by_ann)
+    _ = type_line(edit state, 2, by_cy)
+  }
+
+  for (seat, line) in [(0, "take e6"), (2, "take g6")] {
+    _ = type_line(edit state, seat, "fit 1 h 2 3 g")
+    _ = type_line(edit state, seat, line)
+    state.retire(seat)
+  }
+
+  expect verdict(state)
+    == "The game is over: ann 3, cy 3, bob 0, dee 0. ann and cy share the win! Type start to play again."
 }
 
 test "the arm with the most joints has a list that fits 80 columns" {
