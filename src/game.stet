@@ -177,10 +177,11 @@ pub fn Game.pick_up(edit self, seat: Size, settings: [Setting]) -> Haul
 // Returns the squares from a robot's stand to its gripper, if its joints were set this way.
 pub fn Game.path_for(self, seat: Size, settings: [Setting]) -> List<Square>
     fails WrongSettings | Collision {
-  // The path is that of the robot's present arm, and none of it is under another.
+  // The path is that of the robot's present arm as the player set it, and none of it is under
+  // another.
   claim if succeeds {
     robot = @robots[seat]
-    pose.follows(result, robot.side.stand, pose.of_settings(robot.arm, settings))
+    pose.follows(result, robot.side.stand, pose.asked_for(robot.arm.parts, settings))
   }
 
   claim if succeeds {

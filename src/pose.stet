@@ -19,9 +19,21 @@ pub fn of_settings(arm: Arm, settings: [Setting]) -> List<Span> fails WrongSetti
   // A rod can't stretch, and an arm can only bend at a hinge.
   claim if succeeds { is_possible(arm.parts, result) }
 
+  // It's the pose that the player asked for, and no settings that suit the arm are refused.
+  claim succeeds == (asked_for(arm.parts, settings) succeeds)
+  claim if succeeds { result == asked_for(arm.parts, settings) }
+
   some(:point(first)) = settings.first() else fail WrongSettings {}
   var pose = List<Span>(), direction = first, used = 1
-  for part in arm.parts {
+  for at, part in arm.parts {
+    invariant used <= settings.size
+
+    spec whole = asked_for(arm.parts, settings)
+    spec rest = onward(arm.parts[at..], direction, settings[used..])
+
+    invariant (whole succeeds) == (rest succeeds)
+    invariant if whole succeeds { whole == pose + rest }
+
     var length = part.shortest
     if part is :hinge | :slider {
       match settings.get(used) {
@@ -72,6 +84,45 @@ pub fn extend(edit path: List<Square>, span: Span, others: [Square]) fails Colli
     if others.has(square) { fail Collision.other_arm(square) }
     if path.has(square) { fail Collision.own_arm(square) }
     path.push(square)
+  }
+}
+
+// The pose that a player's settings ask for, as the rules page has it. The first points the
+// shoulder.
+pub spec fn asked_for(parts: [Part], settings: [Setting]) -> [Span] fails WrongSettings {
+  some(:point(shoulder)) = settings.first() else fail WrongSettings {}
+  onward(parts, shoulder, settings[1..])
+}
+
+// Each hinge and slider uses up the next setting, and none may be left over.
+pub spec fn onward(parts: [Part], direction: Direction, settings: [Setting]) -> [Span]
+    fails WrongSettings {
+  part = parts.first() else {
+    if not settings.is_empty() { fail WrongSettings {} }
+    return []
+  }
+
+  match part {
+    :hinge => {
+      some(:point(way)) = settings.first() else fail WrongSettings {}
+      [Span { direction: way, length: 0 }] + onward(parts[1..], way, settings[1..])
+    }
+    :slider => {
+      some(:slide(length)) = settings.first() else fail WrongSettings {}
+      if not (1 <= length <= 3) { fail WrongSettings {} }
+      [Span { direction, length }] + onward(parts[1..], direction, settings[1..])
+    }
+    else => [Span { direction, length: rod_length(part) }] + onward(parts[1..], direction, settings)
+  }
+}
+
+spec fn rod_length(part: Part) -> Int {
+  match part {
+    :rod1 => 1
+    :rod2 => 2
+    :rod3 => 3
+    :rod4 => 4
+    else => 0
   }
 }
 
