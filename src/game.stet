@@ -3,7 +3,7 @@ import random { Rng }
 import ./arm { Arm, Flaw, Part }
 import ./grid { Prize, Side, Square }
 import ./layout
-import ./pose { Collision, Setting, WrongSettings }
+import ./pose { Blocked, Collision, Setting, WrongSettings }
 
 pub const min_robots = 2
 pub const max_robots = 4
@@ -64,6 +64,23 @@ spec fn Game.total(self, kind: Part) -> Int {
 
 spec fn number_of(kind: Part, parts: [Part]) -> Int { parts.count(part => part == kind) }
 
+// The squares from this robot's stand to its gripper, if its present arm can be set this way.
+pub spec fn Game.route(self, seat: Size, settings: [Setting]) -> [Square]
+    fails WrongSettings | Blocked {
+  robot = @robots[seat]
+  pose.route(robot.arm.parts, robot.side.stand, settings, covered_by_rivals(@robots, seat))
+}
+
+pub spec fn covered_by_rivals(robots: [Robot], seat: Int) -> [Square] {
+  last = robots.last() else return []
+  earlier = covered_by_rivals(robots[..robots.size - 1], seat)
+  if seat == robots.size - 1 { earlier } else { earlier + last.covered }
+}
+
+pub spec fn Game.has_something_at(self, square: Square) -> Bool {
+  @bench.has(square) or @prizes.has(square)
+}
+
 pub type Haul = part(Part) | prize(Prize, points: Int)
 pub type Refusal = not_your_turn | nothing_there(Square) | not_in_tray(Part)
 
@@ -112,8 +129,12 @@ pub fn Game.in_the_way_of(self, seat: Size) -> List<Square> {
     other == seat or every square in robot.covered { result.has(square) }
   }
 
+  claim result == covered_by_rivals(@robots, seat)
+
   var squares = List<Square>()
   for other, robot in @robots {
+    invariant squares == covered_by_rivals(@robots[..other], seat)
+
     if other != seat { squares.extend(robot.covered) }
   }
 
@@ -129,9 +150,15 @@ pub fn Game.pick_up(edit self, seat: Size, settings: [Setting]) -> Haul
     (old self).turn() == seat and (old @robots)[seat].is_working()
   }
 
+  // Every fair take is accepted, and no other.
+  claim succeeds
+    == ((old self).turn() == seat
+      and (old self).route(seat, settings) returns path
+      and (old self).has_something_at(path[path.size - 1]))
+
   // What's taken lay on the square where the arm ends.
   claim if succeeds {
-    path = (old self).path_for(seat, settings)
+    path = (old self).route(seat, settings)
     tip = path[path.size - 1]
     match result {
       :part(part) => (old @bench).get(tip) == part
@@ -141,7 +168,7 @@ pub fn Game.pick_up(edit self, seat: Size, settings: [Setting]) -> Haul
 
   // The arm stays on those squares, so they're the ones that other arms are kept off.
   claim if succeeds and @robots[seat].is_working() {
-    @robots[seat].covered == (old self).path_for(seat, settings)[1..]
+    @robots[seat].covered == (old self).route(seat, settings)[1..]
   }
 
   // The robot gets that one thing, and its arm wears by a turn.
@@ -189,6 +216,14 @@ pub fn Game.path_for(self, seat: Size, settings: [Setting]) -> List<Square>
       other == seat or every square in result[1..] { not robot.covered.has(square) }
     }
   }
+
+  // It doesn't cross itself, a post or a stand.
+  claim if succeeds {
+    pose.has_no_repeats(result) and every square in result[1..] { not square.is_solid() }
+  }
+
+  claim succeeds == (@route(seat, settings) succeeds)
+  claim if succeeds { result == @route(seat, settings) }
 
   robot = @robots[seat]
   pose.trace(robot.side.stand, pose.of_settings(robot.arm, settings), @in_the_way_of(seat))

@@ -57,6 +57,10 @@ pub fn Square.turned(self) -> Square { Square { column: width - 1 - @row, row: @
 // A post blocks each robot's straight line to the center, which is what makes it awkward. A stand
 // is as solid as a post, whether or not a robot is on it.
 pub fn Square.is_solid(self) -> Bool {
+  // The rules of a move are stated with this, so it's pinned to the eight squares.
+  claim result
+    == ((@column == 5 and @row is 0 | 3 | 7 | 10) or (@row == 5 and @column is 0 | 3 | 7 | 10))
+
   (@column == middle or @row == middle) and @steps_from_center() is 2 | grid.middle
 }
 

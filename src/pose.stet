@@ -61,8 +61,22 @@ pub fn trace(stand: Square, pose: [Span], others: [Square]) -> List<Square> fail
     every square in result[1..] { not square.is_solid() and not others.has(square) }
   }
 
+  claim if succeeds { has_no_repeats(result) }
+
+  // A pose is refused only if something is in its way.
+  claim succeeds == (laid_out([stand], pose, others) succeeds)
+  claim if succeeds { result == laid_out([stand], pose, others) }
+
   var path: List<Square> = [stand]
-  for span in pose { extend(edit path, span, others) }
+  for at, span in pose {
+    spec whole = laid_out([stand], pose, others)
+    spec rest = laid_out(path, pose[at..], others)
+
+    invariant (whole succeeds) == (rest succeeds)
+    invariant if whole succeeds { whole == rest }
+
+    extend(edit path, span, others)
+  }
 
   path
 }
@@ -78,13 +92,32 @@ pub fn extend(edit path: List<Square>, span: Span, others: [Square]) fails Colli
       and not others.has(path[at])
   }
 
-  for _ in 0..span.length {
+  claim if has_no_repeats(old path) { has_no_repeats(path) }
+  claim succeeds == (stretched(old path, span.direction, span.length, others) succeeds)
+  claim if succeeds {
+    path == stretched(old path, span.direction, span.length, others)
+  }
+
+  for done in 0..span.length {
+    spec whole = stretched(old path, span.direction, span.length, others)
+    spec rest = stretched(path, span.direction, span.length - done, others)
+
+    invariant (whole succeeds) == (rest succeeds)
+    invariant if whole succeeds { whole == rest }
+
     square = path[path.size - 1].neighbor(span.direction) else fail Collision.edge
     if square.is_solid() { fail Collision.solid(square) }
     if others.has(square) { fail Collision.other_arm(square) }
     if path.has(square) { fail Collision.own_arm(square) }
     path.push(square)
   }
+}
+
+// The rule of a move. Gives the squares from the stand to the gripper of an arm that's set this
+// way, and fails if it can't be.
+pub spec fn route(parts: [Part], stand: Square, settings: [Setting], others: [Square]) -> [Square]
+    fails WrongSettings | Blocked {
+  laid_out([stand], asked_for(parts, settings), others)
 }
 
 // The pose that a player's settings ask for, as the rules page has it. The first points the
@@ -123,6 +156,46 @@ spec fn rod_length(part: Part) -> Int {
     :rod3 => 3
     :rod4 => 4
     else => 0
+  }
+}
+
+// An arm would leave the bench, or meet a post, a stand, another arm or itself.
+pub data Blocked {}
+
+// The squares that an arm covers if it has come as far as `path`, and goes on in this pose.
+pub spec fn laid_out(path: [Square], pose: [Span], others: [Square]) -> [Square] fails Blocked {
+  claim if succeeds { result.size >= path.size }
+
+  span = pose.first() else return path
+  laid_out(stretched(path, span.direction, span.length, others), pose[1..], others)
+}
+
+pub spec fn stretched(
+  path: [Square],
+  direction: Direction,
+  length: Int,
+  others: [Square],
+) -> [Square] fails Blocked {
+  claim if succeeds { result.size >= path.size }
+
+  if length <= 0 { return path }
+  from = path.last() else fail Blocked {}
+  (column, row) = match direction {
+    :up => (from.column, from.row - 1)
+    :down => (from.column, from.row + 1)
+    :left => (from.column - 1, from.row)
+    :right => (from.column + 1, from.row)
+  }
+
+  if not (0 <= column <= 10 and 0 <= row <= 10) { fail Blocked {} }
+  next = Square { column, row }
+  if next.is_solid() or others.has(next) or path.has(next) { fail Blocked {} }
+  stretched(path + [next], direction, length - 1, others)
+}
+
+pub spec fn has_no_repeats(path: [Square]) -> Bool {
+  every later in 0..path.size {
+    every earlier in 0..later { path[earlier] != path[later] }
   }
 }
 
