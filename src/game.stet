@@ -47,6 +47,40 @@ pub type Game {
   claim every method {
     every kind: Part { @total(kind) == (old self).total(kind) }
   }
+  // A square has one thing at most: parts lie around the center, and each prize in its own place.
+  claim every square, _ in @bench { square.holds_parts() }
+  claim every square, prize in @prizes { square.prize() == prize }
+  // A robot's tray, arm and points change only on its own turn.
+  claim every method {
+    every seat, was in old @robots {
+      now = @robots[seat]
+      now.name == was.name
+        and now.side == was.side
+        and ((old self).turn() == seat or has_the_same(now, was))
+    }
+  }
+
+spec fn has_the_same(now: Robot, was: Robot) -> Bool {
+  now.tray == was.tray and now.arm == was.arm and now.points == was.points
+}
+
+spec fn leaves_rivals(now: [Robot], was: [Robot], seat: Int) -> Bool {
+  now.size == was.size and every other in 0..was.size { other == seat or now[other] == was[other] }
+}
+
+// Says that the square `taken` is now empty, and that all the others are as they were. A move that
+// ends a shift goes on to put back the prizes, and to strew scrap on squares that are empty.
+spec fn Game.leaves_squares(self, was: Game, taken: Square?) -> Bool {
+  every square: Square {
+    part = if square == taken { none } else { was.bench.get(square) }
+    prize = if square == taken { none } else { was.prizes.get(square) }
+    if @shift() == was.shift() {
+      @bench.get(square) == part and @prizes.get(square) == prize
+    } else {
+      part is none or @bench.get(square) == part
+    }
+  }
+}
 
 spec fn are_apart(robots: [Robot]) -> Bool {
   every a in 0..robots.size {
@@ -181,6 +215,14 @@ pub fn Game.pick_up(edit self, seat: Size, settings: [Setting]) -> Haul
     }
   }
 
+  // The thing leaves its square, and no other square or robot is touched.
+  claim if succeeds {
+    @leaves_squares(old self, (old self).route(seat, settings).last())
+  }
+
+  claim leaves_rivals(@robots, old @robots, seat)
+  claim if succeeds { @robots[seat].arm == (old @robots)[seat].arm }
+
   if @turn() != seat { fail Refusal.not_your_turn }
   path = @path_for(seat, settings)
   tip = path[path.size - 1]
@@ -257,6 +299,15 @@ pub fn Game.fit(edit self, seat: Size, parts: [Part]) fails Refusal | Flaw {
     }
   }
 
+  // The old arm is scrapped. The bench, the turn, the points and the other robots are left alone.
+  claim if succeeds {
+    was = (old @robots)[seat]
+    @scrap == old @scrap + was.arm.parts and @robots[seat].points == was.points
+  }
+
+  claim identical(self, Game { ..old self, robots: @robots, scrap: @scrap })
+  claim leaves_rivals(@robots, old @robots, seat)
+
   if @turn() != seat { fail Refusal.not_your_turn }
   robot = @robots[seat]
   replacement = Arm.assemble(parts)
@@ -295,6 +346,12 @@ pub fn Game.pass(edit self, seat: Size) fails Refusal {
 
   claim if fails { identical(self, old self) }
 
+  claim if succeeds {
+    has_the_same(@robots[seat], (old @robots)[seat]) and @robots[seat].covered.is_empty()
+  }
+
+  claim leaves_rivals(@robots, old @robots, seat) and @leaves_squares(old self, none)
+
   if @turn() != seat { fail Refusal.not_your_turn }
   @robots[seat].covered = []
   @end_turn(seat)
@@ -302,6 +359,9 @@ pub fn Game.pass(edit self, seat: Size) fails Refusal {
 
 // Puts a robot out of the game at once, whoever's turn it is.
 pub fn Game.retire(edit self, seat: Size) {
+  claim @robots[seat] == Robot { ..(old @robots)[seat], turns_left: 0, covered: [] }
+  claim leaves_rivals(@robots, old @robots, seat) and @leaves_squares(old self, none)
+
   @robots[seat].turns_left = 0
   @robots[seat].covered = []
   @to_move.retain(other => other != seat)
@@ -309,6 +369,8 @@ pub fn Game.retire(edit self, seat: Size) {
 }
 
 fn Game.end_turn(edit self, seat: Size) {
+  claim leaves_rivals(@robots, old @robots, seat) and @leaves_squares(old self, none)
+
   if @robots[seat].turns_left == 1 { return @retire(seat) }
   @robots[seat].turns_left -= 1
   @to_move.retain(other => other != seat)
@@ -316,6 +378,8 @@ fn Game.end_turn(edit self, seat: Size) {
 }
 
 fn Game.begin_round_if_due(edit self) {
+  claim @robots == old @robots and @leaves_squares(old self, none)
+
   if @shift() == shifts and @prizes.is_empty() {
     return @to_move.clear()  // There's nothing left to play for.
   }
@@ -330,6 +394,8 @@ fn Game.begin_round_if_due(edit self) {
 // Gets ready for a new shift. Whoever is furthest behind has the first pick of its prizes, and
 // robots that are tied swap places.
 fn Game.restock(edit self) {
+  claim every square, part in old @bench { @bench.get(square) == part }
+
   @prizes = layout.prizes()
   @order = @order.reversed().sorted_by(seat => @robots[seat].points)
   var squares = grid.squares.filter(square => square.holds_parts())

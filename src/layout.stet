@@ -16,19 +16,30 @@ table supply(part: Part) -> Int {
 }
 
 pub fn prizes() -> Map<Square, Prize> {
+  claim every square, prize in result { square.prize() == prize }
+
   Map.of_pairs(grid.squares.filter_map(square => (square, try square.prize())))
 }
 
 // The four quarters are alike, so no side is better than another.
 pub fn strew(edit rng: Rng) -> Map<Square, Part> {
+  claim every square, _ in result { square.holds_parts() }
+
   parts = Part.all.flat_map(part => List.filled(supply(part), part))
   var quarter = grid.squares.filter(square => square.holds_parts() and is_in_first_quarter(square))
   loop {
+    invariant every square in quarter { square.holds_parts() }
+
     rng.shuffle(edit quarter)
     var bench = Map<Square, Part>()
     for at, part in parts {
+      invariant every square, _ in bench { square.holds_parts() }
+
       var square = quarter[at]
       for _ in Side.all {
+        invariant square.holds_parts()
+        invariant every strewn, _ in bench { strewn.holds_parts() }
+
         bench[square] = part
         square = square.turned()
       }
