@@ -59,6 +59,36 @@ pub type Game {
         and ((old self).turn() == seat or has_the_same(now, was))
     }
   }
+  // A prize is won once in a shift: until the next, nothing comes back to a square, and every point
+  // that a robot gains is gone from the center. `restock` runs just as the shift changes.
+  claim every method except [restock] {
+    if @shift() == (old self).shift() {
+      (every square, prize in @prizes { (old @prizes).get(square) == prize })
+        and (every square, part in @bench { (old @bench).get(square) == part })
+        and @points_in_play() == (old self).points_in_play()
+    }
+  }
+  // Rounds come one at a time, up to the 24th, and nobody gets a second turn in one.
+  claim 1 <= @round <= 24
+  claim every method {
+    @round == old @round + 1
+      or (@round == old @round and every seat in @to_move { (old @to_move).has(seat) })
+  }
+
+// The points that have been won, and those that still lie on the bench.
+spec fn Game.points_in_play(self) -> Int {
+  @robots.sum(robot => robot.points) + @prizes.values().sum(prize => worth_in(@round, prize))
+}
+
+spec fn worth_in(round: Int, prize: Prize) -> Int {
+  first = match prize {
+    :bronze => 2
+    :silver => 3
+    :gold => 7
+  }
+
+  if round <= 8 { first } else if round <= 16 { 2 * first } else { 3 * first }
+}
 
 spec fn has_the_same(now: Robot, was: Robot) -> Bool {
   now.tray == was.tray and now.arm == was.arm and now.points == was.points
@@ -196,7 +226,8 @@ pub fn Game.pick_up(edit self, seat: Size, settings: [Setting]) -> Haul
     tip = path[path.size - 1]
     match result {
       :part(part) => (old @bench).get(tip) == part
-      :prize(prize, _) => (old @prizes).get(tip) == prize
+      :prize(prize, points) =>
+        (old @prizes).get(tip) == prize and points == worth_in(old @round, prize)
     }
   }
 
@@ -223,6 +254,8 @@ pub fn Game.pick_up(edit self, seat: Size, settings: [Setting]) -> Haul
   claim leaves_rivals(@robots, old @robots, seat)
   claim if succeeds { @robots[seat].arm == (old @robots)[seat].arm }
 
+  claim if succeeds and @round == old @round { not @to_move.has(seat) }
+
   if @turn() != seat { fail Refusal.not_your_turn }
   path = @path_for(seat, settings)
   tip = path[path.size - 1]
@@ -239,6 +272,15 @@ pub fn Game.pick_up(edit self, seat: Size, settings: [Setting]) -> Haul
   }
 
   @robots[seat].covered = copy path[1..]
+
+  // These split the proof in two: what the take does, and then what the end of the turn does.
+  prove path == (old self).route(seat, settings)
+  prove every kind: Part { @total(kind) == (old self).total(kind) }
+  prove @points_in_play() == (old self).points_in_play()
+  prove every square, prize in @prizes { (old @prizes).get(square) == prize }
+  prove every square, part in @bench { (old @bench).get(square) == part }
+  prove leaves_rivals(@robots, old @robots, seat) and @leaves_squares(old self, tip)
+
   @end_turn(seat)
   haul
 }
@@ -351,6 +393,8 @@ pub fn Game.pass(edit self, seat: Size) fails Refusal {
   }
 
   claim leaves_rivals(@robots, old @robots, seat) and @leaves_squares(old self, none)
+
+  claim if succeeds and @round == old @round { not @to_move.has(seat) }
 
   if @turn() != seat { fail Refusal.not_your_turn }
   @robots[seat].covered = []
