@@ -32,6 +32,7 @@ pub type Arm { pub readonly parts: List<Part> }
 pub type Flaw = no_gripper | gripper_before_tip | no_segment | idle_hinge | too_many_parts
 
 pub fn Arm.assemble(parts: [Part]) -> Arm fails Flaw {
+  claim succeeds == is_well_made(parts)
   claim if succeeds { result.parts == parts }
 
   if not parts.has(:gripper) { fail Flaw.no_gripper }
@@ -44,6 +45,18 @@ pub fn Arm.assemble(parts: [Part]) -> Arm fails Flaw {
   }
 
   Arm { parts }
+}
+
+// An arm has up to 8 parts and ends in its one gripper, and each hinge goes between rods or
+// sliders.
+pub spec fn is_well_made(parts: [Part]) -> Bool {
+  2 <= parts.size <= 8 and parts[parts.size - 1] is :gripper and every at in 0..parts.size - 1 {
+    match parts[at] {
+      :gripper => false
+      :hinge => at > 0 and parts[at - 1] is not :hinge and parts[at + 1] is not :hinge | :gripper
+      else => true
+    }
+  }
 }
 
 // Every robot starts with this arm, which can't reach a prize.

@@ -145,12 +145,30 @@ pub spec fn Game.has_something_at(self, square: Square) -> Bool {
   @bench.has(square) or @prizes.has(square)
 }
 
+pub spec fn Robot.can_build(self, parts: [Part]) -> Bool {
+  arm.is_well_made(parts) and has_enough(@tray, parts)
+}
+
+spec fn has_enough(tray: [Part], parts: [Part]) -> Bool {
+  every kind: Part { number_of(kind, parts) <= number_of(kind, tray) }
+}
+
 pub type Haul = part(Part) | prize(Prize, points: Int)
 pub type Refusal = not_your_turn | nothing_there(Square) | not_in_tray(Part)
 
 // The first name moves first.
 pub fn Game.new(names: [Text], seed: u64) -> Game {
   require min_robots <= names.size <= max_robots
+
+  // Each robot has a side to itself, and starts with nothing but an arm that's good for 10 turns.
+  claim result.robots.size == names.size and result.round == 1 and result.turn() == 0
+  claim every seat, robot in result.robots {
+    robot.name == names[seat]
+      and robot.turns_left == 10
+      and robot.points == 0
+      and robot.tray.is_empty()
+      and every earlier in 0..seat { result.robots[earlier].side != robot.side }
+  }
 
   var rng = random.new(seed)
   sides: List<Side> = if names.size == 2 { [:bottom, :top] } else { copy Side.all }
@@ -315,6 +333,7 @@ pub fn Game.path_for(self, seat: Size, settings: [Setting]) -> List<Square>
 
 // Returns the arm that these parts from the robot's tray would make, without fitting it.
 pub fn Robot.plan(self, parts: [Part]) -> Arm fails Refusal | Flaw {
+  claim succeeds == @can_build(parts)
   claim if succeeds { result.parts == parts }
 
   planned = Arm.assemble(parts)
@@ -330,6 +349,12 @@ pub fn Game.fit(edit self, seat: Size, parts: [Part]) fails Refusal | Flaw {
   // It's fitted on the robot's own turn, and so before the old arm has worn out.
   claim if succeeds {
     (old self).turn() == seat and (old @robots)[seat].is_working()
+  }
+
+  // Every fair fitting is accepted, and the new arm starts folded, with its whole life ahead.
+  claim succeeds == ((old self).turn() == seat and (old @robots)[seat].can_build(parts))
+  claim if succeeds {
+    @robots[seat].turns_left == 14 - parts.size and @robots[seat].covered.is_empty()
   }
 
   // The new arm is made of those parts, and they all come out of the robot's own tray.
@@ -365,6 +390,7 @@ pub fn Game.fit(edit self, seat: Size, parts: [Part]) fails Refusal | Flaw {
 }
 
 fn without(tray: [Part], parts: [Part]) -> List<Part> fails Refusal {
+  claim succeeds == has_enough(tray, parts)
   claim if succeeds {
     every kind: Part {
       number_of(kind, result) + number_of(kind, parts) == number_of(kind, tray)
@@ -372,7 +398,13 @@ fn without(tray: [Part], parts: [Part]) -> List<Part> fails Refusal {
   }
 
   var left = copy tray
-  for part in parts {
+  for at, part in parts {
+    invariant every kind: Part {
+      number_of(kind, left) + number_of(kind, parts[..at]) == number_of(kind, tray)
+    }
+
+    prove number_of(part, parts[..at]) < number_of(part, parts)
+
     _ = left.remove(left.find(part) else fail Refusal.not_in_tray(part))
   }
 
