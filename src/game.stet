@@ -100,7 +100,7 @@ spec fn leaves_rivals(now: [Robot], was: [Robot], seat: Int) -> Bool {
 
 // Says that the square `taken` is now empty, and that all the others are as they were. A move that
 // ends a shift goes on to put back the prizes, and to strew scrap on squares that are empty.
-spec fn Game.leaves_squares(self, was: Game, taken: Square?) -> Bool {
+pub spec fn Game.leaves_squares(self, was: Game, taken: Square?) -> Bool {
   every square: Square {
     part = if square == taken { none } else { was.bench.get(square) }
     prize = if square == taken { none } else { was.prizes.get(square) }

@@ -32,6 +32,13 @@ pub table Prize | symbol: Str | points: Int {
 pub const squares: List<Square> =
   List.filled_by(width * width, at => Square { column: at % width, row: at / width })
 
+pub proof fn squares_has(square: Square) {
+  claim squares.has(square)
+
+  prove every at in 0..121 { squares[at].column == at % 11 and squares[at].row == at / 11 }
+  prove squares[square.row * width + square.column] == square
+}
+
 // Reads a name such as "c4".
 pub fn Square.parse(word: Str) -> Square? {
   letter = try word.bytes.first()

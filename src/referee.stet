@@ -38,6 +38,23 @@ pub fn answer(state: Game, seat: Size, question: Question) -> Text fails Refused
 
 // Returns the news for everyone at the bench.
 pub fn make(edit state: Game, seat: Size, move: Move) -> Text fails Refused {
+  claim if fails { identical(state, old state) }
+  claim if succeeds { (old state).turn() == seat }
+
+  // On a robot's turn, it can take whatever is listed for it, by its settings or by its square.
+  claim every way: Reach {
+    if (old state).turn() == seat
+        and is_open(old state, seat, (old state).robots[seat].arm, way)
+        and (old state).has_something_at(way.tip) {
+      if move == :set_joints(way.settings) or move == :go_to(way.tip) { succeeds }
+    }
+  }
+
+  // A take by a square's name takes from that square.
+  claim if succeeds and move is :go_to(square) {
+    (old state).has_something_at(square) and state.leaves_squares(old state, square)
+  }
+
   check_is_working(state.robots[seat])
 
   // The game would refuse it anyway, but perhaps for a less helpful reason.
@@ -168,6 +185,12 @@ pub fn verdict(state: Game) -> Text {
 
 // Lists the shortest first, and fails if there are none.
 fn ways_to(state: Game, seat: Size, square: Square) -> List<Reach> fails Refused {
+  claim if succeeds { not result.is_empty() }
+  claim every way: Reach {
+    (succeeds and result.has(way))
+      == (way.tip == square and is_open(state, seat, state.robots[seat].arm, way))
+  }
+
   robot = state.robots[seat]
   ways = ways_for(state, seat, robot.arm).filter(way => way.tip == square)
   if not ways.is_empty() { return ways }
@@ -179,16 +202,51 @@ fn ways_to(state: Game, seat: Size, square: Square) -> List<Reach> fails Refused
 }
 
 fn ways_for(state: Game, seat: Size, with_arm: Arm) -> List<Reach> {
+  claim every way: Reach { result.has(way) == is_open(state, seat, with_arm, way) }
+
   reach.all(with_arm, state.robots[seat].side.stand, state.in_the_way_of(seat))
+}
+
+// Says that this arm could go this way from the robot's stand, as the other arms now lie.
+spec fn is_open(state: Game, seat: Size, with_arm: Arm, way: Reach) -> Bool {
+  seat < state.robots.size
+    and reach.is_way(
+      way,
+      with_arm.parts,
+      state.robots[seat].side.stand,
+      game.covered_by_rivals(state.robots, seat),
+    )
 }
 
 // Lists the prizes first, and then the parts by their kind.
 fn offers(state: Game, seat: Size, with_arm: Arm) -> List<Offer> {
+  // Each offer's settings end on its square, clear of the other arms, and its haul lies there.
+  claim every offer in result {
+    is_open(state, seat, with_arm, offer.way)
+      and state.has_something_at(offer.way.tip)
+      and state.haul_at(offer.way.tip) == offer.haul
+  }
+
+  // Nothing that the arm could take is left out.
+  claim every way: Reach {
+    if is_open(state, seat, with_arm, way) and state.has_something_at(way.tip) {
+      any offer in result { offer.way.tip == way.tip }
+    }
+  }
+
   ways = ways_for(state, seat, with_arm)
   found = grid.squares.filter_map(square => Offer {
     haul: try state.haul_at(square),
     way: try ways.first_where(way => way.tip == square),
   })
+
+  prove every way in ways {
+    if state.has_something_at(way.tip) {
+      any offer in found { offer.way.tip == way.tip }
+    }
+  } by {
+    grid.squares_has(way.tip)
+  }
 
   found.sorted_by(offer => match offer.haul {
     :prize(_, points) => (0, -points)
