@@ -35,6 +35,8 @@ pub type Game {
 }
   // No arm ever crosses another.
   claim are_apart(@robots)
+  // Nor does it lie across itself, a post or a robot, and one that's out is in nobody's way.
+  claim every robot in @robots { lies_clear(robot) }
   // A robot whose arm has worn out never gets a turn.
   claim every seat in @to_move { seat < @robots.size and @robots[seat].is_working() }
   // A robot that's out stays out, and keeps its points.
@@ -120,6 +122,12 @@ spec fn are_apart(robots: [Robot]) -> Bool {
   }
 }
 
+spec fn lies_clear(robot: Robot) -> Bool {
+  (robot.is_working() or robot.covered.is_empty())
+    and pose.has_no_repeats(robot.covered)
+    and every square in robot.covered { not square.is_solid() }
+}
+
 spec fn Game.total(self, kind: Part) -> Int {
   number_of(kind, @bench.values())
     + number_of(kind, @scrap)
@@ -185,7 +193,11 @@ pub fn Game.new(names: [Text], seed: u64) -> Game {
   Game { bench, prizes: layout.prizes(), to_move: working_seats(robots, order), robots, order, rng }
 }
 
-pub fn Game.shift(self) -> Int { @round.ceil_div(rounds_per_shift) }
+pub fn Game.shift(self) -> Int {
+  claim result == if @round <= 8 { 1 } else if @round <= 16 { 2 } else { 3 }
+
+  @round.ceil_div(rounds_per_shift)
+}
 
 // Prizes grow with each shift, so that it pays to keep building arms.
 pub fn Game.worth(self, prize: Prize) -> Int { prize.points * @shift() }
@@ -272,6 +284,7 @@ pub fn Game.pick_up(edit self, seat: Size, settings: [Setting]) -> Haul
   claim leaves_rivals(@robots, old @robots, seat)
   claim if succeeds { @robots[seat].arm == (old @robots)[seat].arm }
 
+  // That was its turn for this round.
   claim if succeeds and @round == old @round { not @to_move.has(seat) }
 
   if @turn() != seat { fail Refusal.not_your_turn }

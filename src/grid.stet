@@ -71,6 +71,9 @@ pub fn Square.is_solid(self) -> Bool {
   (@column == middle or @row == middle) and @steps_from_center() is 2 | grid.middle
 }
 
+// So an arm that keeps off solid squares never passes over a robot.
+claim every side: Side { side.stand.is_solid() }
+
 // Returns the prize that belongs on this square.
 pub fn Square.prize(self) -> Prize? {
   match @steps_from_center() {
