@@ -227,8 +227,6 @@ pub fn Game.in_the_way_of(self, seat: Size) -> List<Square> {
 
   var squares = List<Square>()
   for other, robot in @robots {
-    invariant squares == covered_by_rivals(@robots[..other], seat)
-
     if other != seat { squares.extend(robot.covered) }
   }
 

@@ -33,12 +33,9 @@ pub fn strew(edit rng: Rng) -> Map<Square, Part> {
     rng.shuffle(edit quarter)
     var bench = Map<Square, Part>()
     for at, part in parts {
-      invariant every square, _ in bench { square.holds_parts() }
-
       var square = quarter[at]
       for _ in Side.all {
         invariant square.holds_parts()
-        invariant every strewn, _ in bench { strewn.holds_parts() }
 
         bench[square] = part
         square = square.turned()

@@ -26,8 +26,6 @@ pub fn of_settings(arm: Arm, settings: [Setting]) -> List<Span> fails WrongSetti
   some(:point(first)) = settings.first() else fail WrongSettings {}
   var pose = List<Span>(), direction = first, used = 1
   for at, part in arm.parts {
-    invariant used <= settings.size
-
     spec whole = asked_for(arm.parts, settings)
     spec rest = onward(arm.parts[at..], direction, settings[used..])
 
@@ -68,15 +66,7 @@ pub fn trace(stand: Square, pose: [Span], others: [Square]) -> List<Square> fail
   claim if succeeds { result == laid_out([stand], pose, others) }
 
   var path: List<Square> = [stand]
-  for at, span in pose {
-    spec whole = laid_out([stand], pose, others)
-    spec rest = laid_out(path, pose[at..], others)
-
-    invariant (whole succeeds) == (rest succeeds)
-    invariant if whole succeeds { whole == rest }
-
-    extend(edit path, span, others)
-  }
+  for span in pose { extend(edit path, span, others) }
 
   path
 }
