@@ -50,6 +50,24 @@ pub fn make(edit state: Game, seat: Size, move: Move) -> Text fails Refused {
     }
   }
 
+  // The move that's made is the one that was asked for.
+  claim if succeeds and move is :set_joints(settings) {
+    path = (old state).route(seat, settings)
+    robot = state.robots[seat]
+    (old state).has_something_at(path[path.size - 1])
+      and state.leaves_squares(old state, path.last())
+      and (not robot.is_working() or robot.covered == path[1..])
+  }
+
+  claim if move is :fit(parts) {
+    succeeds == ((old state).turn() == seat and (old state).robots[seat].can_build(parts))
+      and (fails or state.robots[seat].arm.parts == parts)
+  }
+
+  claim if move is :pass {
+    succeeds == ((old state).turn() == seat) and state.leaves_squares(old state, none)
+  }
+
   // A take by a square's name takes from that square.
   claim if succeeds and move is :go_to(square) {
     (old state).has_something_at(square) and state.leaves_squares(old state, square)
