@@ -22,8 +22,9 @@ README.md and src/rules.txt give the rules of play. These are the rest.
 - Two robots face each other. Three take the bottom, left and top, and the spare stand is a post.
 - A new bench is random but the same from every side, and each starting arm can reach at least two
   grippers, two hinges and two sliders.
-- The first to join moves first, and the next player does in a rematch. When a shift begins, robots
-  that are level on points swap places in the order, so one may move twice running.
+- The first to join moves first, and in a rematch the next player who's still there does. When a
+  shift begins, robots that are level on points swap places in the order, so one may move twice
+  running.
 - Passing folds the arm out of the way, and wears it like any other turn. Fitting folds it too.
 - A robot passes when its time runs out, even on its arm's last turn. Fitting doesn't add time.
 - Spare parts stay in the tray after a fitting. An arm needs at least one rod or slider.

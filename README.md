@@ -47,20 +47,39 @@ pointing its hinge up.
 `1 H 4 G` reaches a bronze. The gold takes two hinges, as in `1 H 2 3 H 1 G`.
 
 ## What's proved
-These hold for every game, whatever is played.
-- Whatever a robot takes lay on the very square where its present arm ends. Rods don't
-  stretch, and an arm bends only at its hinges.
-- No two arms ever share a square.
-- Every arm ends in a gripper, and a replacement is made only of parts from the robot's own tray.
+These hold for every game, whatever is played. The rule of a move that they refer to is `route` in
+src/pose.stet, which is written apart from the code that moves an arm.
+- A take is accepted exactly when it's your turn, your settings suit your arm, nothing is in its
+  way, and something lies where it ends. Your arm goes just the way that you set it, and you get
+  what lay on that square.
+- No two arms ever share a square, and no arm lies across itself, a post or a robot.
+- A fitting is accepted exactly when it's your turn, the parts make a proper arm with a gripper at
+  its tip, and your own tray has them all. The old arm goes to the scrap.
 - No part is copied or lost: the number of each kind on the bench, in trays, in arms and in the
-  scrap never changes.
-- Each take or pass wears the arm by one turn, and a robot whose arm has worn out never moves again.
-- Only the robot whose turn it is can take, fit or pass, and a refused move leaves the game as it was.
+  scrap never changes. What's taken leaves its own square, and no square holds two things.
+- A take, a fitting, a pass or a departure leaves every other square as it was, and the rivals'
+  trays, arms and points too. One that ends a shift may also bring back prizes, and put scrap on
+  empty squares.
+- A prize is won at most once in a shift, and scores 2, 3 or 7 times the shift's number. Nothing
+  else changes a robot's points.
+- The first arm lasts 10 turns, and a fitted one 14 less its number of parts. Each take or pass
+  uses one, and a robot whose arm has worn out never moves again.
+- Only the robot whose turn it is can take, fit or pass. It takes or passes at most once in a
+  round, there are at most 24 rounds, and a refused move leaves the game as it was.
+- The list behind `reach` and `plan` has each thing that the arm could take as the other arms now
+  lie, and nothing else. On your turn, each entry for your present arm is accepted, by its settings
+  or by its square.
+
+The proofs begin with a move that has been read and matched to a robot, and end before anything is
+put into words. They don't say that the server never panics. A panic in a command ends only that
+player's connection.
 
 ## What's only tested
-- That every fair move is accepted, and that the list of what's in reach is exact. Whole games are
-  compared with a separate model of the geometry.
-- How long an arm lasts, that it can't cross itself, that what's taken leaves its square, what
-  prizes are worth, the order of play and who wins.
-- Everything around the game: reading commands, matching players to robots, the drawing, the turn
-  clock and dropped connections. test/run.stet plays 200 games at once against the built server.
+- The words: reading commands, the drawing, and the lists as they're printed, including which arm
+  each is for. Listed entries are typed back in, both spelled out and in initials, and `take c9`
+  has to make the same move as the settings listed for c9, which have to be a shortest way.
+- How a new bench is strewn, that all the prizes and the scrap come back with a shift, the order of
+  play, that nobody's turn is skipped, when a game ends and who wins. Whole games on generated
+  benches are compared with a separate model of the geometry, the order and the score.
+- Everything around the game: matching players to robots, rematches, the turn clock, dropped
+  connections and their limits. test/run.stet plays 200 games at once against the built server.
