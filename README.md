@@ -71,8 +71,7 @@ src/pose.stet, which is written apart from the code that moves an arm.
   or by its square.
 
 The proofs begin with a move that has been read and matched to a robot, and end before anything is
-put into words. They don't say that the server never panics. A panic in a command ends only that
-player's connection.
+put into words. They don't say that the server never panics.
 
 ## What's only tested
 - The words: reading commands, the drawing, and the lists as they're printed, including which arm

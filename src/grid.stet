@@ -84,6 +84,11 @@ pub fn Square.prize(self) -> Prize? {
   }
 }
 
-pub fn Square.holds_parts(self) -> Bool { not @is_solid() and @prize() is none }
+pub fn Square.holds_parts(self) -> Bool {
+  // A game relies on this to keep a part and a prize off the same square.
+  claim if result { @prize() is none }
+
+  not @is_solid() and @prize() is none
+}
 
 fn Square.steps_from_center(self) -> Int { (@column - middle).abs() + (@row - middle).abs() }
