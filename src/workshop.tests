@@ -67,3 +67,39 @@ test "64 KB of messages may wait for a player, and nothing follows the goodbye"
   expect outbox.text.strip_prefix(backlog) == "\ny\nYou fell too far behind. Goodbye.\n"
   expect outbox.is_last
 }
+
+// Starts a game at the bench that this seed strews, where `start` would pick one at random.
+fn begin(names: [Text], seed: u64) {
+  gather(names.map(name => name[..]))
+  shared_state.change(Shared, (shop, tx) => {
+    shop.benches.at_to_edit("oak").game = Game.new(names, seed)
+    shop.call_next_turn(edit tx, "oak")
+  })
+}
+
+test "a player whose way is cleared by a departure is sent a new list, and gets no more time"
+    with Shared = new(3m) {
+  begin(["ann", "bob", "cy"], 1)
+  for square in ["d9", "d10", "b11", "e9", "g9", "i9"] {
+    run_line("ann", "take {square}")
+    run_line("bob", if square == "i9" { "take c9" } else { "pass" })
+    run_line("cy", "pass")
+  }
+
+  // Bob's arm lies down the left edge, and over b9.
+  _ = heard_by("ann")
+  run_line("ann", "fit s h s h s g")
+  expect not heard_by("ann").contains(" b9 ")
+  _ = heard_by("cy")
+  _ = tasks.sleep(2m)
+  run_line("bob", "leave")
+  heard = heard_by("ann")
+  expect heard.starts_with("bob leaves bench oak.\n") and heard.contains(" b9 ")
+  expect heard.ends_with("Your turn, ann: take, plan, fit or pass.\n")
+  expect heard_by("cy") == "bob leaves bench oak.\n"
+
+  _ = tasks.sleep(1m)
+  now = Clock.monotonic()
+  shared_state.change(Shared, (shop, tx) => shop.pass_if_late(edit tx, "oak", now))
+  expect heard_by("ann").starts_with("ann has run out of time.\n")
+}
