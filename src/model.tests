@@ -85,10 +85,10 @@ fn type_line(edit state: Game, seat: Size, line: Str) -> Text? {
 }
 
 // One entry in a list of what's in reach.
-data Entry { square: Square, thing: Text, words: List<Text> }
+pub data Entry { square: Square, thing: Text, words: List<Text> }
 
 // Reads the entries that follow a list's heading.
-fn entries(reply: Str) -> List<Entry> {
+pub fn entries(reply: Str) -> List<Entry> {
   var found = List<Entry>()
   for word in (reply.cut_text("):").1 else "").words() {
     if Square.parse(word) is some(square) {
@@ -154,7 +154,7 @@ fn check_plan(state: Game, seat: Size, parts: Str) -> List<Entry> {
 }
 
 // Strings together some of the tray, with a hinge wherever one will go.
-fn design(tray: [Part], edit rng: random.Rng) -> Text {
+pub fn design(tray: [Part], edit rng: random.Rng) -> Text {
   var segments = tray.filter(part => part is not :hinge | :gripper)
   var hinges = tray.count(part => part is :hinge), words = ""
   rng.shuffle(edit segments)

@@ -1,4 +1,6 @@
 // These call the workshop directly, for exact moments and sizes that are hard to hit over a socket.
+import random
+import ./model
 
 fn run_line(name: Str, line: Str) {
   shared_state.change(Shared, (shop, tx) => shop.run(edit tx, name, command.parse(line)))
@@ -102,4 +104,66 @@ test "a player whose way is cleared by a departure is sent a new list, and gets 
   now = Clock.monotonic()
   shared_state.change(Shared, (shop, tx) => shop.pass_if_late(edit tx, "oak", now))
   expect heard_by("ann").starts_with("ann has run out of time.\n")
+}
+
+fn game_at_oak() -> Game? {
+  shared_state.read(Shared, shop => copy (try shop.benches.get("oak")).game)
+}
+
+// Returns the last list of what's in reach: its heading, and the indented lines that follow.
+fn last_list(screen: Str) -> Text {
+  lines = screen.lines()
+  heading = lines.find_last_where(
+    line => line.starts_with("In reach") or line == "Nothing is in reach."
+  ) else panic("no list was sent")
+  rows = lines[heading + 1..].find_where(line => not line.starts_with("  ")) else panic("no prompt")
+  "{lines[heading..=heading + rows].join("\n")}\n"
+}
+
+// Builds arms that are long enough to get in each other's way, and sets them at random.
+fn play_some_move(robot: game.Robot, list: Str, edit rng: random.Rng) {
+  has_gripper = robot.tray.has(:gripper)
+  if has_gripper and robot.tray.size >= 6 {
+    return run_line(robot.name, "fit {model.design(robot.tray, edit rng)}") catch _ {
+      run_line(robot.name, "pass")
+    }
+  }
+
+  var listed = model.entries(list)
+  rng.shuffle(edit listed)
+  entry = listed.min_by(entry => (entry.thing == "gripper") == has_gripper)
+    else return run_line(robot.name, "pass")
+  run_line(robot.name, "take {entry.square.name()}")
+}
+
+test "whatever happens at a bench, the list that the mover was last sent is still right" (seed: u64)
+    with Shared = new(3m) {
+  set_time_limit(120s)
+  var names: List<Text> = ["ann", "bob", "cy", "dee"], screens = Map<Text, Text>()
+  var rng = random.new(seed)
+  begin(names, seed)
+  while game_at_oak() is some(state) {
+    mover = state.robots[state.turn() else panic("a game that's over is cleared away")]
+    for name in names { screens.get_or_insert(name, "").add(heard_by(name)) }
+    list = last_list(screens.get(mover.name) else panic("the mover has left"))
+    run_line(mover.name, "reach")
+    expect list == heard_by(mover.name)
+
+    match rng.below(16) {
+      // A departure before the first fittings would only make for an emptier game.
+      0 | 1 if state.round > 7 => {
+        leaver = names.remove(rng.below(names.size))
+        if rng.below(2) == 0 {
+          run_line(leaver, "leave")
+        } else {
+          shared_state.change(Shared, (shop, tx) => shop.exit(edit tx, leaver))
+        }
+      }
+      2 => {
+        later = Clock.monotonic() + 3m
+        shared_state.change(Shared, (shop, tx) => shop.pass_if_late(edit tx, "oak", later))
+      }
+      else => play_some_move(mover, list, edit rng)
+    }
+  }
 }
