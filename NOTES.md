@@ -30,7 +30,8 @@ README.md and src/rules.txt give the rules of play. These are the rest.
 - Spare parts stay in the tray after a fitting. An arm needs at least one rod or slider.
 - A robot that's out keeps its parts, and its arm blocks nobody. Its player can go on watching.
 - A player who leaves or disconnects is out, and their points still count. The others play on, even
-  if only one is left.
+  if only one is left. If that takes an arm off the bench during another player's turn, that player
+  is sent the bench and their list again, and gets no more time.
 - Robots that tie share the win. If nobody has a point, nobody wins.
 - Nobody can join a bench during a game. A bench goes when its last player does.
 - Names and commands ignore case. A player's or a bench's name is 1 to 12 ASCII letters or digits,

@@ -77,6 +77,7 @@ put into words. They don't say that the server never panics.
 - The words: reading commands, the drawing, and the lists as they're printed, including which arm
   each is for. Listed entries are typed back in, both spelled out and in initials, and `take c9`
   has to make the same move as the settings listed for c9, which have to be a shortest way.
+  Throughout generated games, the last list that the mover was sent has to be still right.
 - How a new bench is strewn, that all the prizes and the scrap come back with a shift, the order of
   play, that nobody's turn is skipped, when a game ends and who wins. Whole games on generated
   benches are compared with a separate model of the geometry, the order and the score.

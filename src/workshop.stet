@@ -128,11 +128,17 @@ fn Workshop.leave(edit self, edit tx: Tx, name: Str, bench_name: Str) {
   if bench.players.is_empty() { return @benches.remove(bench_name) }
   edit state = bench.game else return
   seat = seat_of(state, name)
-  was_their_turn = state.turn() == seat
+  mover = state.turn() else panic("a game that's over is cleared away")
+  was_arm_out = not state.robots[seat].covered.is_empty()
   shift = state.shift()
   state.retire(seat)
-  if state.shift() != shift { @announce(edit tx, bench_name, referee.new_shift(state)) }
-  if was_their_turn { @call_next_turn(edit tx, bench_name) }
+  if seat == mover {
+    if state.shift() != shift { @announce(edit tx, bench_name, referee.new_shift(state)) }
+    @call_next_turn(edit tx, bench_name)
+  } else if was_arm_out {
+    // The mover's list was made with that arm in the way. Their clock runs on.
+    @tell(edit tx, state.robots[mover].name, referee.briefing(state, mover))
+  }
 }
 
 fn Workshop.start(edit self, edit tx: Tx, bench_name: Str) fails Refused {
