@@ -96,7 +96,7 @@ spec fn has_the_same(now: Robot, was: Robot) -> Bool {
   now.tray == was.tray and now.arm == was.arm and now.points == was.points
 }
 
-spec fn leaves_rivals(now: [Robot], was: [Robot], seat: Int) -> Bool {
+pub spec fn leaves_rivals(now: [Robot], was: [Robot], seat: Int) -> Bool {
   now.size == was.size and every other in 0..was.size { other == seat or now[other] == was[other] }
 }
 
@@ -111,6 +111,19 @@ pub spec fn Game.leaves_squares(self, was: Game, taken: Square?) -> Bool {
     } else {
       part is none or @bench.get(square) == part
     }
+  }
+}
+
+// Says that this robot has gained what lay on the square `taken`, and nothing else.
+pub spec fn Game.has_awarded(self, was: Game, seat: Size, taken: Square) -> Bool {
+  now = @robots[seat]
+  before = was.robots[seat]
+  if was.bench.get(taken) is some(part) {
+    now.tray == before.tray + [part] and now.points == before.points
+  } else {
+    was.prizes.get(taken) is some(prize)
+      and now.tray == before.tray
+      and now.points == before.points + worth_in(was.round, prize)
   }
 }
 

@@ -73,6 +73,39 @@ pub fn make(edit state: Game, seat: Size, move: Move) -> Text fails Refused {
     (old state).has_something_at(square) and state.leaves_squares(old state, square)
   }
 
+  // It's one move, by one robot. A take or a pass uses up its turn and wears its arm by one.
+  claim game.leaves_rivals(state.robots, (old state).robots, seat)
+  claim if succeeds and move is not :fit(_) {
+    was = (old state).robots[seat]
+    now = state.robots[seat]
+    now.arm == was.arm
+      and now.turns_left == was.turns_left - 1
+      and (state.round != (old state).round or not state.to_move.has(seat))
+  }
+
+  // A fitting leaves the robot its turn, and the new arm its whole life.
+  claim if succeeds and move is :fit(parts) {
+    state.round == (old state).round
+      and state.to_move == (old state).to_move
+      and state.robots[seat].turns_left == 14 - parts.size
+      and state.leaves_squares(old state, none)
+  }
+
+  // The robot gains what lay on the square that it took from, and nothing by any other move.
+  claim if succeeds {
+    was = (old state).robots[seat]
+    now = state.robots[seat]
+    match move {
+      :set_joints(settings) => {
+        path = (old state).route(seat, settings)
+        state.has_awarded(old state, seat, path[path.size - 1])
+      }
+      :go_to(square) => state.has_awarded(old state, seat, square)
+      :fit(_) => now.points == was.points
+      :pass => now.points == was.points and now.tray == was.tray
+    }
+  }
+
   check_is_working(state.robots[seat])
 
   // The game would refuse it anyway, but perhaps for a less helpful reason.
