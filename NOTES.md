@@ -7,6 +7,11 @@ SPEC.md is a short brief. These are the choices that the owner is most likely to
 - **How does a game end?** After 24 rounds at most. The most prize points wins.
 - **Should a game outlive its connections or the server?** It doesn't. Nothing is saved, and a
   player who disconnects can't get their robot back.
+- **Should a bench be protected from strangers?** It isn't. Between games anyone can take a seat,
+  type `start`, or join and leave so fast that those waiting fall behind and are disconnected. A
+  limit on how often one may join would stop the last, and a password for a bench would stop all.
+- **Should someone who's only watching be dropped for silence?** They are, like anyone else, so in
+  a slow game they can miss the end and the rematch. The limit could be lifted during a game.
 
 ## Rules that must always hold
 1. I get a part or a prize only when my arm's segments end exactly on its square.

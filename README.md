@@ -54,7 +54,7 @@ src/pose.stet, which is written apart from the code that moves an arm.
   what lay on that square.
 - No two arms ever share a square, and no arm lies across itself, a post or a robot.
 - A fitting is accepted exactly when it's your turn, the parts make a proper arm with a gripper at
-  its tip, and your own tray has them all. The old arm goes to the scrap.
+  its tip, and your own tray has them all. The old arm goes to the scrap, and it's still your turn.
 - No part is copied or lost: the number of each kind on the bench, in trays, in arms and in the
   scrap never changes. What's taken leaves its own square, and no square holds two things.
 - A take, a fitting, a pass or a departure leaves every other square as it was, and the rivals'
@@ -78,8 +78,9 @@ put into words. They don't say that the server never panics.
   each is for. Listed entries are typed back in, both spelled out and in initials, and `take c9`
   has to make the same move as the settings listed for c9, which have to be a shortest way.
   Throughout generated games, the last list that the mover was sent has to be still right.
-- How a new bench is strewn, that all the prizes and the scrap come back with a shift, the order of
-  play, that nobody's turn is skipped, when a game ends and who wins. Whole games on generated
-  benches are compared with a separate model of the geometry, the order and the score.
+- Where each robot stands and each prize lies, how a new bench is strewn, that all the prizes and
+  the scrap come back with a shift, the order of play, that nobody's turn is skipped, when a game
+  ends and who wins. Whole games on generated benches are compared with a separate model of the
+  geometry, the order and the score.
 - Everything around the game: matching players to robots, rematches, the turn clock, dropped
   connections and their limits. test/run.stet plays 200 games at once against the built server.

@@ -1,4 +1,5 @@
-// Draws a game in plain ASCII that fits a terminal of 80 columns.
+// Draws a game in plain ASCII. The bench and its key fit a terminal of 80 columns, though a robot's
+// line can be longer if its tray is full.
 import ./arm { Part }
 import ./game { Game, Robot }
 import ./grid { Prize, Square }
