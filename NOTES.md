@@ -1,18 +1,5 @@
 # Notes
 
-## Open questions
-SPEC.md is a short brief. These are the choices that the owner is most likely to want changed.
-- **What happens when an arm wears out?** The robot is out of the game, and keeps its points.
-- **Does fitting an arm take a turn?** No, since the brief has a part picked up each turn.
-- **How does a game end?** After 24 rounds at most. The most prize points wins.
-- **Should a game outlive its connections or the server?** It doesn't. Nothing is saved, and a
-  player who disconnects can't get their robot back.
-- **Should a bench be protected from strangers?** It isn't. Between games anyone can take a seat,
-  type `start`, or join and leave so fast that those waiting fall behind and are disconnected. A
-  limit on how often one may join would stop the last, and a password for a bench would stop all.
-- **Should someone who's only watching be dropped for silence?** They are, like anyone else, so in
-  a slow game they can miss the end and the rematch. The limit could be lifted during a game.
-
 ## Rules that must always hold
 1. I get a part or a prize only when my arm's segments end exactly on its square.
 2. No arm ever crosses another.
@@ -21,6 +8,9 @@ SPEC.md is a short brief. These are the choices that the owner is most likely to
 5. An arm that has worn out takes nothing more.
 6. Nobody moves out of turn, and a move that's refused costs me nothing.
 7. What the server lists as in my reach is exactly what I can take.
+8. Only my key gets my robot, and only one connection controls it at a time.
+9. Dropping and returning never gains me time, a turn, a part or a point.
+10. If I read what I'm sent, nobody without my key can get me disconnected.
 
 ## Other rules
 README.md and src/rules.txt give the rules of play. These are the rest.
@@ -34,13 +24,28 @@ README.md and src/rules.txt give the rules of play. These are the rest.
 - A robot passes when its time runs out, even on its arm's last turn. Fitting doesn't add time.
 - Spare parts stay in the tray after a fitting. An arm needs at least one rod or slider.
 - A robot that's out keeps its parts, and its arm blocks nobody. Its player can go on watching.
-- A player who leaves or disconnects is out, and their points still count. The others play on, even
-  if only one is left. If that takes an arm off the bench during another player's turn, that player
-  is sent the bench and their list again, and gets no more time.
+- A player who leaves or quits is out, and their points still count. The others play on, even if
+  only one is left. If that takes an arm off the bench during another player's turn, that player is
+  sent the bench and their list again, and gets no more time.
+- If a connection ends during a game, other than by `quit`, its player is away. Their robot and its
+  arm stay put, their name stays taken, and their turns time out as usual, even if everyone is away.
+  A player whose robot is out isn't away, but leaves.
+- A player who's away leaves at their second timeout since they were last there, after the pass.
+  They also leave when their arm wears out, or after the scores when the game ends.
+- A key is 10 random letters or digits, and ignores case. It's new for each player and game, and
+  works until they leave or the game ends, even if their robot is out.
+- A player who returns is sent the bench and whose turn it is, or all that their own turn begins
+  with. The clock runs on. If their old connection was still open it's closed, and the bench hears
+  only that they're back.
+- At the name prompt, two words are a name and a key if that name is taken or the second word could
+  be a key. Otherwise they're refused as a name.
+- In any ten seconds, a bench accepts ten joins and a robot ten returns. Refused ones don't count.
+  A bench's count lasts through its games, and goes when the bench does.
 - Robots that tie share the win. If nobody has a point, nobody wins.
 - Nobody can join a bench during a game. A bench goes when its last player does.
 - Names and commands ignore case. A player's or a bench's name is 1 to 12 ASCII letters or digits,
-  and no two connected players have the same one. A direction can be given by its first letter.
+  and no two players have the same one. A direction can be given by its first letter.
 - Every refusal begins with `No:`. `benches` lists the first 50 by name, and counts the rest.
 - A connection is closed after a line of over 256 bytes, when 64 KB of messages are waiting for it,
-  or when it's been silent for an hour plus seven turns' time.
+  or when it's been silent for an hour plus seven turns' time. Silence doesn't count during a game
+  at its player's bench, and that time starts afresh when the game ends.
