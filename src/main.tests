@@ -382,3 +382,31 @@ test "a turn can't be shorter than a second" with scenarios {
     expect since.exit_codes() == [2]
   })
 }
+
+const too_many = "No: too many comings and goings. Try again in a few seconds.\n"
+
+test "a stranger's joins and leaves don't get a waiting player disconnected" with scenarios {
+  with_server(() => {
+    gather("ash", ["vi"])
+    enter("eve")
+    for _ in 0..30 { _ = send("eve", "join ash\nleave\n".repeat(60)) }
+    expect not receive("vi").contains("Goodbye")
+    expect send("vi", "benches\n") == "ash: vi\n"
+  })
+}
+
+test "a bench accepts ten joins in ten seconds, from everyone together" with scenarios {
+  with_server(() => {
+    gather("ash", ["vi"])
+    enter("eve")
+    expect send("eve", "join ash\nleave\n".repeat(9)).count("eve joins bench ash.") == 9
+    _ = receive("vi")
+    expect send("eve", "join ash\n") == too_many
+    enter("zed")
+    expect send("zed", "join ash\n") == too_many
+    expect receive("vi") == ""
+    expect send("eve", "join elm\nleave\n").starts_with("eve joins bench elm.")
+    wait(10s)
+    expect send("eve", "join ash\n").starts_with("eve joins bench ash.")
+  })
+}
