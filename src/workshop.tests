@@ -167,3 +167,31 @@ test "whatever happens at a bench, the list that the mover was last sent is stil
     }
   }
 }
+
+type Stranger = eve | mal
+type Prank = join | leave | reconnect | start | pass | look
+type Pranks = List<(Stranger, Prank)> where it.size <= 12
+
+// No time passes here, so this is all that a player has to read to keep up with any flood.
+test "whatever strangers do over and over, a player is sent only a few KB at once" (pranks: Pranks)
+    with Shared = new(3m) {
+  gather(["vi", "eve"])
+  expect shared_state.change(Shared, (shop, tx) => shop.enter(edit tx, "mal"))
+  for _ in 0..100 {
+    for (stranger, prank) in pranks {
+      name = stranger.name
+      match prank {
+        :reconnect => shared_state.change(Shared, (shop, tx) => {
+          shop.exit(edit tx, name)
+          _ = shop.enter(edit tx, name)
+        })
+        :join => run_line(name, "join oak") catch _ {}
+        :leave | :start | :pass | :look => run_line(name, prank.name) catch _ {}
+      }
+
+      _ = heard_by(name)
+    }
+  }
+
+  expect heard_by("vi").size < 6 << 10
+}
