@@ -343,13 +343,14 @@ test "the rules and the help fit an ordinary terminal" with scenarios {
 test "a player who stops reading holds up nobody, and is dropped" with scenarios {
   with_server(() => {
     gather("oak", ["deaf", "ann"])
-    for _ in 0..30 {
-      heard = send("ann", "leave\njoin oak\n".repeat(60))
-      expect heard.count("ann joins bench oak.") == 60
+    var heard = ""
+    for _ in 0..90 {
+      wait(10s)
+      heard.add(send("ann", "leave\njoin oak\n".repeat(10)))
     }
 
-    expect receive("deaf").ends_with("You fell too far behind. Goodbye.\n")
-    expect receive("ann") == "deaf leaves bench oak.\n"
+    expect heard.count("ann joins bench oak.") == 900
+    expect heard.count("deaf leaves bench oak.\n") == 1
   })
 }
 

@@ -1,5 +1,6 @@
 // The state that all connections share. A change runs on a draft, so if it fails or panics, the
 // state stays as it was and the other connections carry on.
+import rate_limit { Window }
 import shared_state { SharedState, Table, Tx, Visitor }
 import tasks
 import ./command { Command, Move, Refused }
@@ -9,6 +10,9 @@ import ./referee
 
 // A player who falls further behind than this is disconnected.
 const max_outbox_size = 64 << 10
+
+// Each arrival is news for a whole bench, so without this a stranger could fill those outboxes.
+const arrival_limit = rate_limit.WindowLimit { n: 10, per: 10s }
 
 const max_benches_listed = 50
 const output_added = tasks.Notify.new()
@@ -22,7 +26,12 @@ type Player { outbox: Outbox = Outbox {}, bench: Text? = none }
 
 // A bench lasts as long as somebody is at it. Its players are in the order of their seats.
 // Nobody joins during a game, so each of them has the robot of the same name.
-type Bench { players: List<Text> = [], game: Game? = none, turn_ends: MonotonicTime? = none }
+type Bench {
+  players: List<Text> = [],
+  game: Game? = none,
+  turn_ends: MonotonicTime? = none,
+  joins: Window = Window.new(),
+}
 
 pub type Workshop {
   turn_time: Duration,
@@ -108,6 +117,7 @@ fn Workshop.join(edit self, edit tx: Tx, name: Str, bench_name: Str) fails Refus
   }
 
   if bench.players.size >= game.max_robots { fail Refused { reason: "that bench is full" } }
+  count_arrival(edit bench.joins)
   bench.players.push(name)
   next = if bench.players.size < game.min_robots {
     "Wait for another player."
@@ -118,6 +128,12 @@ fn Workshop.join(edit self, edit tx: Tx, name: Str, bench_name: Str) fails Refus
   news = "{name} joins bench {bench_name}. Here now: {bench.players.join(", ")}.\n{next}"
   @players.at_to_edit(name).bench = bench_name
   @announce(edit tx, bench_name, news)
+}
+
+fn count_arrival(edit arrivals: Window) fails Refused {
+  if arrivals.try_take(arrival_limit, Clock.monotonic()) is :wait(_) {
+    fail Refused { reason: "too many comings and goings. Try again in a few seconds" }
+  }
 }
 
 fn Workshop.leave(edit self, edit tx: Tx, name: Str, bench_name: Str) {
@@ -183,7 +199,8 @@ fn Workshop.call_next_turn(edit self, edit tx: Tx, bench_name: Str) {
 
     // The next player goes first in the next game. If this game's first has left, they already do.
     next = if bench.players[0] == state.robots[0].name { 1 } else { 0 }
-    @benches.put(bench_name, Bench { players: bench.players[next..] + bench.players[..next] })
+    players = bench.players[next..] + bench.players[..next]
+    @benches.put(bench_name, Bench { players, joins: bench.joins })
     return
   }
 

@@ -195,3 +195,36 @@ test "whatever strangers do over and over, a player is sent only a few KB at onc
 
   expect heard_by("vi").size < 6 << 10
 }
+
+test "only joins that are accepted count, each for ten seconds, even if a game comes between"
+    with Shared = new(3m) {
+  gather(["vi"])
+  _ = tasks.sleep(4s)
+  gather(["eve"])
+  for _ in 0..8 {
+    for line in ["leave", "join oak"] { run_line("eve", line) }
+  }
+
+  if each(false, true) {
+    run_line("vi", "start")
+    run_line("eve", "leave")
+    for _ in 0..10 { run_line("vi", "pass") }
+    expect game_at_oak() is none
+  } else {
+    run_line("eve", "leave")
+  }
+
+  too_many = Refused { reason: "too many comings and goings. Try again in a few seconds" }
+  _ = tasks.sleep(5900ms)
+  for _ in 0..20 { expect refusal_of("eve", "join oak") == too_many }
+
+  // Only vi's join is ten seconds old.
+  _ = tasks.sleep(200ms)
+  for line in ["join oak", "leave"] { run_line("eve", line) }
+  expect refusal_of("eve", "join oak") == too_many
+}
+
+fn refusal_of(name: Str, line: Str) -> Refused? {
+  run_line(name, line) catch e { return e }
+  none
+}
