@@ -411,3 +411,45 @@ test "a bench accepts ten joins in ten seconds, from everyone together" with sce
     expect send("eve", "join ash\n").starts_with("eve joins bench ash.")
   })
 }
+
+const too_silent = "You've been silent for too long. Goodbye.\n"
+
+// Collects two small arms and fits each in time, so that the robot lasts the whole game.
+fn play_to_last(name: Str, round: Int) {
+  if round <= 4 {
+    return take_one(name, if round % 2 == 1 { "gripper" } else { "slider" })
+  }
+
+  if round % 10 == 0 {
+    expect send(name, "fit s g\n").contains("{name} fits a new arm")
+  }
+
+  expect send(name, "pass\n").contains("{name} passes.")
+}
+
+test "a silent watcher sees the end of a slow game, and then has the usual time" with scenarios {
+  with_server(() => {
+    // With ann between them, the others can't get in each other's way.
+    names = ["bob", "ann", "cy"]
+    begin(names)
+    for round in 1..=24 {
+      order = if 8 < round <= 16 { ["cy", "ann", "bob"] } else { names }
+      for name in order {
+        if name != "ann" {
+          if round >= 10 { wait(175s) }
+          play_to_last(name, round)
+        } else if round <= 10 {
+          _ = send("ann", "pass\n")
+        }
+      }
+    }
+
+    expect receive("ann").ends_with("Type start to play again.\n")
+    for name in ["bob", "cy"] { _ = send(name, "leave\n") }
+    _ = receive("ann")
+    wait(80m)
+    expect receive("ann") == ""
+    wait(1m)
+    expect receive("ann") == too_silent
+  })
+}
