@@ -453,3 +453,44 @@ test "a silent watcher sees the end of a slow game, and then has the usual time"
     expect receive("ann") == too_silent
   })
 }
+
+type Minutes = Int where 0 <= it <= 80
+type Rivals = Int where 1 <= it <= 3
+
+// How ann behaves around a game in which she never makes a move.
+data Silence {
+  before: Minutes,
+  rivals: Rivals,
+  leaves_line_unfinished: Bool,
+  speaks_after: Minutes?,
+}
+
+test "however long a player was silent, their time runs from the game's end" (silence: Silence)
+    with scenarios {
+  set_time_limit(120s)
+  with_server(() => {
+    gather("oak", ["ann"])
+    if silence.leaves_line_unfinished { _ = send("ann", "loo") }
+    wait(1m * silence.before, jumps: 10)
+    rivals = ["bob", "cy", "dee"][..silence.rivals]
+    gather("oak", rivals)
+    _ = send("bob", "start\n")
+    loop {
+      heard = receive("ann")
+      expect not heard.contains("Goodbye")
+      if heard.contains("The game is over") { break }
+      wait(30s)
+    }
+
+    for name in rivals { close(name) }
+    if silence.speaks_after is some(minutes) {
+      wait(1m * minutes, jumps: 10)
+      _ = send("ann", "\n")
+    }
+
+    wait(80m, jumps: 10)
+    expect not receive("ann").contains("Goodbye")
+    wait(70s)
+    expect receive("ann") == too_silent
+  })
+}
