@@ -10,7 +10,6 @@ const max_line_size = 256
 
 pub fn options(turn_time: Duration) -> listener.Options {
   listener.Options {
-    // When the order of play changes, a player may have to sit through six turns before their own.
     idle_timeout: 1h + turn_time * 7,
     shutdown_timeout: 4s,
     files_per_connection: 0,
@@ -29,11 +28,16 @@ fn see_out(name: Str) {
 pub fn handle_connection(edit connection: listener.Connection) {
   guest = greet(edit connection)
   name = guest.name
+  usual_silence = connection.idle_timeout
+  var last_heard = Clock.monotonic()
   loop {
     outbox = shared_state.change(Shared, (shop, _) => shop.take_outbox(name))
     connection.send(outbox.text)
     if outbox.is_last { return }
 
+    // The listener counts from the last input, so add the part since then that a game excuses.
+    excused_until = shared_state.read(Shared, shop => shop.excused_until(name))
+    connection.idle_timeout = usual_silence + max(excused_until - last_heard, 0s)
     connection.mark_idle()
     line = connection.read_line_or(
       max_line_size,
@@ -41,6 +45,7 @@ pub fn handle_connection(edit connection: listener.Connection) {
       () => shared_state.read(Shared, shop => shop.has_output(name)),
     ) else continue
 
+    last_heard = Clock.monotonic()
     if not line.trim().is_empty() { answer(name, line.utf8_lossy()) }
   }
 }

@@ -30,6 +30,7 @@ type Bench {
   players: List<Text> = [],
   game: Game? = none,
   turn_ends: MonotonicTime? = none,
+  last_game_ended: MonotonicTime = MonotonicTime.distant_past(),
   joins: Window = Window.new(),
 }
 
@@ -200,7 +201,12 @@ fn Workshop.call_next_turn(edit self, edit tx: Tx, bench_name: Str) {
     // The next player goes first in the next game. If this game's first has left, they already do.
     next = if bench.players[0] == state.robots[0].name { 1 } else { 0 }
     players = bench.players[next..] + bench.players[..next]
-    @benches.put(bench_name, Bench { players, joins: bench.joins })
+    @benches.put(bench_name, Bench {
+      players,
+      last_game_ended: Clock.monotonic(),
+      joins: bench.joins,
+    })
+
     return
   }
 
@@ -242,6 +248,12 @@ fn Workshop.pass_if_late(edit self, edit tx: Tx, bench_name: Str, now: Monotonic
 
 fn Workshop.announce(edit self, edit tx: Tx, bench_name: Str, news: Str) {
   for player in copy @benches.at(bench_name).players { @tell(edit tx, player, news) }
+}
+
+// Until this time, a player's silence isn't held against them. They're sent news when it changes.
+pub fn Workshop.excused_until(self, name: Str) -> MonotonicTime {
+  bench = @benches.at(@players.at(name).bench else return MonotonicTime.distant_past())
+  if bench.game is none { bench.last_game_ended } else { MonotonicTime.distant_future() }
 }
 
 // Returns what's woken when this player has something to be sent.
