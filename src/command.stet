@@ -26,6 +26,8 @@ pub type Move = set_joints(List<Setting>) | go_to(Square) | fit(List<Part>) | pa
 // A line isn't a command, or it can't be carried out. `reason` is for the player.
 pub data Refused { reason: Text }
 
+pub fn Refused.in_words(self) -> Text { "No: {@reason}." }
+
 pub const rules: Str = embed "rules.txt"
 
 pub const help = """

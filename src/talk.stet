@@ -3,8 +3,8 @@ import net
 import shared_state
 import tasks
 import server/listener
-import ./command
-import ./workshop { Shared }
+import ./command { Refused }
+import ./workshop { Session, Shared }
 
 const max_line_size = 256
 
@@ -19,41 +19,44 @@ pub fn options(turn_time: Duration) -> listener.Options {
 }
 
 // However a connection ends, even in a panic, its Guest is dropped, and that runs the cleanup.
-unique type Guest { name: Text } cleanup see_out(name)
+unique type Guest { session: Session } cleanup see_out(session)
 
-fn see_out(name: Str) {
-  shared_state.change(Shared, (shop, tx) => shop.exit(edit tx, name))
+fn see_out(session: Session) {
+  shared_state.change(Shared, (shop, tx) => shop.exit(edit tx, session))
 }
 
 pub fn handle_connection(edit connection: listener.Connection) {
   guest = greet(edit connection)
-  name = guest.name
+  session = guest.session
   usual_silence = connection.idle_timeout
   var last_heard = Clock.monotonic()
   loop {
-    outbox = shared_state.change(Shared, (shop, _) => shop.take_outbox(name))
+    outbox = shared_state.change(Shared, (shop, _) => shop.take_outbox(session))
     connection.send(outbox.text)
     if outbox.is_last { return }
 
     // The listener counts from the last input, so add the part since then that a game excuses.
-    excused_until = shared_state.read(Shared, shop => shop.excused_until(name))
+    excused_until = shared_state.read(Shared, shop => shop.excused_until(session))
     connection.idle_timeout = usual_silence + max(excused_until - last_heard, 0s)
     connection.mark_idle()
     line = connection.read_line_or(
       max_line_size,
-      workshop.output_for(name),
-      () => shared_state.read(Shared, shop => shop.has_output(name)),
+      workshop.output_for(session),
+      () => shared_state.read(Shared, shop => shop.has_output(session)),
     ) else continue
 
     last_heard = Clock.monotonic()
-    if not line.trim().is_empty() { answer(name, line.utf8_lossy()) }
+    if not line.trim().is_empty() { answer(session, line.utf8_lossy()) }
   }
 }
 
 // A command that's refused changes nothing, since its draft of the state is dropped.
-fn answer(name: Str, line: Str) {
-  shared_state.change(Shared, (shop, tx) => shop.run(edit tx, name, command.parse(line))) catch e {
-    shared_state.change(Shared, (shop, tx) => shop.tell(edit tx, name, "No: {e.reason}."))
+fn answer(session: Session, line: Str) {
+  shared_state.change(
+    Shared,
+    (shop, tx) => shop.run(edit tx, session, command.parse(line)),
+  ) catch e {
+    shared_state.change(Shared, (shop, tx) => shop.refuse(edit tx, session, e))
   }
 }
 
@@ -61,15 +64,19 @@ fn greet(edit connection: listener.Connection) -> Guest {
   connection.send("Welcome to Build Your Next Arm. What's your robot's name?\n")
   loop {
     connection.mark_idle()
-    name = connection.read_line(max_line_size).utf8_lossy().trim().lower_ascii()
-    if not command.is_name(name) {
-      connection.send("No: {command.name_rule}. Try another.\n")
-    } else if shared_state.change(Shared, (shop, tx) => shop.enter(edit tx, name)) {
-      return Guest { name }
-    } else {
-      connection.send("No: that name is taken. Try another.\n")
+    line = connection.read_line(max_line_size).utf8_lossy().trim().lower_ascii()
+    session = sign_in(line) catch e {
+      connection.send("{e.in_words()}\n")
+      continue
     }
+
+    return Guest { session }
   }
+}
+
+fn sign_in(name: Str) -> Session fails Refused {
+  if not command.is_name(name) { fail Refused { reason: "{command.name_rule}. Try another" } }
+  shared_state.change(Shared, (shop, tx) => shop.enter(edit tx, name))
 }
 
 // The listener calls this whenever a connection ends, unless handle_connection returned normally.

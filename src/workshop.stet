@@ -22,7 +22,13 @@ pub shared port Shared = SharedState<Workshop>
 // What a player has yet to be sent. If `is_last` is set, their connection ends after that.
 pub data Outbox { text: Text = "", is_last: Bool = false }
 
-type Player { outbox: Outbox = Outbox {}, bench: Text? = none }
+// Names are used again, but this never is.
+type SessionId = Int
+
+// One connection, from when its player has given their name.
+pub type Session { name: Text, id: SessionId }
+
+type Player { session: SessionId, bench: Text? = none }
 
 // A bench lasts as long as somebody is at it. Its players are in the order of their seats.
 // Nobody joins during a game, so each of them has the robot of the same name.
@@ -38,38 +44,48 @@ pub type Workshop {
   turn_time: Duration,
   players: Table<Text, Player> = Table(),
   benches: Table<Text, Bench> = Table(),
+  outboxes: Table<SessionId, Outbox> = Table(),
+  next_session: SessionId = 0,
 }
 
 fn Workshop.visit_tables(edit self, edit visitor: Visitor) {
   @players.visit(edit visitor)
   @benches.visit(edit visitor)
+  @outboxes.visit(edit visitor)
 }
 
 pub fn new(turn_time: Duration) -> SharedState<Workshop> {
   shared_state.new(Workshop { turn_time }, Workshop.visit_tables)
 }
 
-// Returns false if somebody has that name already.
-pub fn Workshop.enter(edit self, edit tx: Tx, name: Str) -> Bool {
-  if @players.has(name) { return false }
-  @players.put(name, Player {})
+pub fn Workshop.enter(edit self, edit tx: Tx, name: Str) -> Session fails Refused {
+  if @players.has(name) { fail Refused { reason: "that name is taken. Try another" } }
+  session = @open_session(name)
+  @players.put(name, Player { session: session.id })
   @tell(edit tx, name, "Hello, {name}. Type rules, help, or join NAME to go to a bench.")
-  true
+  session
 }
 
-pub fn Workshop.exit(edit self, edit tx: Tx, name: Str) {
+fn Workshop.open_session(edit self, name: Str) -> Session {
+  id = @next_session
+  @next_session += 1
+  @outboxes.put(id, Outbox {})
+  Session { name, id }
+}
+
+pub fn Workshop.exit(edit self, edit tx: Tx, session: Session) {
+  name = session.name
   if @players.at(name).bench is some(bench_name) { @leave(edit tx, name, bench_name) }
   @players.remove(name)
+  @outboxes.remove(session.id)
 }
 
-pub fn Workshop.run(edit self, edit tx: Tx, name: Str, asked: Command) fails Refused {
+pub fn Workshop.run(edit self, edit tx: Tx, session: Session, asked: Command) fails Refused {
+  name = session.name
   match asked {
     :help => @tell(edit tx, name, command.help)
     :rules => @tell(edit tx, name, command.rules.trim_end())
-    :quit => {
-      @tell(edit tx, name, "Goodbye.")
-      @players.at_to_edit(name).outbox.is_last = true
-    }
+    :quit => @dismiss(edit tx, session.id, "Goodbye.")
     :benches => @tell(edit tx, name, @list_benches())
     :join(bench_name) => @join(edit tx, name, bench_name)
     :leave => @leave(edit tx, name, @bench_of(name))
@@ -251,26 +267,39 @@ fn Workshop.announce(edit self, edit tx: Tx, bench_name: Str, news: Str) {
 }
 
 // Until this time, a player's silence isn't held against them. They're sent news when it changes.
-pub fn Workshop.excused_until(self, name: Str) -> MonotonicTime {
-  bench = @benches.at(@players.at(name).bench else return MonotonicTime.distant_past())
+pub fn Workshop.excused_until(self, session: Session) -> MonotonicTime {
+  bench = @benches.at(@players.at(session.name).bench else return MonotonicTime.distant_past())
   if bench.game is none { bench.last_game_ended } else { MonotonicTime.distant_future() }
 }
 
-// Returns what's woken when this player has something to be sent.
-pub fn output_for(name: Str) -> tasks.Notify { output_added.derive_from_text(name) }
+// Returns what's woken when this session has something to be sent.
+pub fn output_for(session: Session) -> tasks.Notify { output_added.derive(session.id) }
 
-pub fn Workshop.has_output(self, name: Str) -> Bool { @players.at(name).outbox.text != "" }
+pub fn Workshop.has_output(self, session: Session) -> Bool { @outboxes.at(session.id).text != "" }
 
-pub fn Workshop.take_outbox(edit self, name: Str) -> Outbox {
-  replace(edit @players.at_to_edit(name).outbox, Outbox {})
+pub fn Workshop.take_outbox(edit self, session: Session) -> Outbox {
+  replace(edit @outboxes.at_to_edit(session.id), Outbox {})
+}
+
+pub fn Workshop.refuse(edit self, edit tx: Tx, session: Session, refused: Refused) {
+  @post(edit tx, session.id, refused.in_words())
+}
+
+pub fn Workshop.tell(edit self, edit tx: Tx, name: Str, message: Str) {
+  @post(edit tx, @players.at(name).session, message)
+}
+
+fn Workshop.dismiss(edit self, edit tx: Tx, id: SessionId, goodbye: Str) {
+  @post(edit tx, id, goodbye)
+  @outboxes.at_to_edit(id).is_last = true
 }
 
 // Replies and news share the outbox, so a player reads them in the order that they happened.
-pub fn Workshop.tell(edit self, edit tx: Tx, name: Str, message: Str) {
-  edit outbox = @players.at_to_edit(name).outbox
+fn Workshop.post(edit self, edit tx: Tx, id: SessionId, message: Str) {
+  edit outbox = @outboxes.at_to_edit(id)
   if outbox.is_last { return }
   outbox.is_last = outbox.text.size + message.size > max_outbox_size
   outbox.text.add(if outbox.is_last { "You fell too far behind. Goodbye." } else { message })
   outbox.text.add("\n")
-  tx.wake_all(output_for(name))
+  tx.wake_all(output_added.derive(id))
 }

@@ -2,17 +2,32 @@
 import random
 import ./model
 
+fn session_of(name: Str) -> Session {
+  Session { name, id: shared_state.read(Shared, shop => shop.players.at(name).session) }
+}
+
+fn connect(name: Str) {
+  _ = shared_state.change(Shared, (shop, tx) => shop.enter(edit tx, name))
+}
+
+fn disconnect(name: Str) {
+  session = session_of(name)
+  shared_state.change(Shared, (shop, tx) => shop.exit(edit tx, session))
+}
+
 fn run_line(name: Str, line: Str) {
-  shared_state.change(Shared, (shop, tx) => shop.run(edit tx, name, command.parse(line)))
+  session = session_of(name)
+  shared_state.change(Shared, (shop, tx) => shop.run(edit tx, session, command.parse(line)))
 }
 
 fn heard_by(name: Str) -> Text {
-  shared_state.change(Shared, (shop, _) => shop.take_outbox(name)).text
+  session = session_of(name)
+  shared_state.change(Shared, (shop, _) => shop.take_outbox(session)).text
 }
 
 fn gather(names: [Str]) {
   for name in names {
-    expect shared_state.change(Shared, (shop, tx) => shop.enter(edit tx, name))
+    connect(name)
     run_line(name, "join oak")
   }
 }
@@ -46,7 +61,7 @@ test "the clock leaves alone a late bench that has just emptied" with Shared = n
 test "the first 50 benches are listed by name, and the rest are counted" with Shared = new(3m) {
   bench_count = each(50, 52)
   for n in reverse 0..bench_count {
-    expect shared_state.change(Shared, (shop, tx) => shop.enter(edit tx, "p{n}"))
+    connect("p{n}")
     run_line("p{n}", "join b{n.zero_pad(2)}")
   }
 
@@ -65,7 +80,8 @@ test "64 KB of messages may wait for a player, and nothing follows the goodbye"
     shared_state.change(Shared, (shop, tx) => shop.tell(edit tx, "ann", message))
   }
 
-  outbox = shared_state.change(Shared, (shop, _) => shop.take_outbox("ann"))
+  session = session_of("ann")
+  outbox = shared_state.change(Shared, (shop, _) => shop.take_outbox(session))
   expect outbox.text.strip_prefix(backlog) == "\ny\nYou fell too far behind. Goodbye.\n"
   expect outbox.is_last
 }
@@ -153,11 +169,7 @@ test "whatever happens at a bench, the list that the mover was last sent is stil
       // A departure before the first fittings would only make for an emptier game.
       0 | 1 if state.round > 7 => {
         leaver = names.remove(rng.below(names.size))
-        if rng.below(2) == 0 {
-          run_line(leaver, "leave")
-        } else {
-          shared_state.change(Shared, (shop, tx) => shop.exit(edit tx, leaver))
-        }
+        if rng.below(2) == 0 { run_line(leaver, "leave") } else { disconnect(leaver) }
       }
       2 => {
         later = Clock.monotonic() + 3m
@@ -176,15 +188,15 @@ type Pranks = List<(Stranger, Prank)> where it.size <= 12
 test "whatever strangers do over and over, a player is sent only a few KB at once" (pranks: Pranks)
     with Shared = new(3m) {
   gather(["vi", "eve"])
-  expect shared_state.change(Shared, (shop, tx) => shop.enter(edit tx, "mal"))
+  connect("mal")
   for _ in 0..100 {
     for (stranger, prank) in pranks {
       name = stranger.name
       match prank {
-        :reconnect => shared_state.change(Shared, (shop, tx) => {
-          shop.exit(edit tx, name)
-          _ = shop.enter(edit tx, name)
-        })
+        :reconnect => {
+          disconnect(name)
+          connect(name)
+        }
         :join => run_line(name, "join oak") catch _ {}
         :leave | :start | :pass | :look => run_line(name, prank.name) catch _ {}
       }
