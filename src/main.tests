@@ -494,3 +494,16 @@ test "however long a player was silent, their time runs from the game's end" (si
     expect receive("ann") == too_silent
   })
 }
+
+test "a player whose connection closes keeps their robot and their name" with scenarios {
+  with_server(() => {
+    begin(["ann", "bob"])
+    take_one("ann", "gripper")
+    _ = receive("bob")
+    picture = send("bob", "look\n")
+    close("ann")
+    expect receive("bob") == "ann is cut off.\n"
+    expect send("bob", "look\n") == picture
+    expect send("other", "ann\n") == "{welcome}No: that name is taken. Try another.\n"
+  })
+}
