@@ -142,13 +142,18 @@ fn begin(names: [Str]) {
   for name in names { _ = receive(name) }
 }
 
-test "a game goes on without a player who drops, and their name doesn't get the robot"
+fn quit(name: Str) {
+  expect send(name, "quit\n").ends_with("Goodbye.\n")
+  close(name)
+}
+
+test "a game goes on without a player who quits, and their name doesn't get the robot"
     with scenarios {
   with_server(() => {
     begin(["ann", "bob", "cy"])
-    close("cy")
+    quit("cy")
     expect receive("bob") == "cy leaves bench oak.\n"
-    close("ann")
+    quit("ann")
     seen = receive("bob")
     expect seen.contains("A ann: 0 points, out of the game")
       and seen.ends_with("Your turn, bob: take, plan, fit or pass.\n")
@@ -215,7 +220,7 @@ test "the next player begins a rematch, whoever has left" with scenarios {
     names = ["ann", "bob", "cy", "dee"]
     begin(names)
     (leavers, next) = each(("ann", "bob"), ("bob", "cy"), ("dee", "bob"), ("ann bob", "cy"))
-    for name in leavers.words() { close(name) }
+    for name in leavers.words() { quit(name) }
     for _ in 0..20 {
       for name in names.filter(name => not leavers.contains(name)) { _ = send(name, "pass\n") }
     }
@@ -231,7 +236,7 @@ test "a robot passes when its time is up, and talking doesn't buy more" with sce
     begin(["ann", "bob", "cy"])
     wait(170s)
     expect send("ann", "reach\n").contains("In reach")
-    close("cy")
+    quit("cy")
     expect receive("ann") == "cy leaves bench oak.\n"
     wait(10s)
     expect receive("ann") == "ann has run out of time.\nann passes.\nIt's bob's turn.\n"
@@ -427,22 +432,26 @@ fn play_to_last(name: Str, round: Int) {
   expect send(name, "pass\n").contains("{name} passes.")
 }
 
-test "a silent watcher sees the end of a slow game, and then has the usual time" with scenarios {
-  with_server(() => {
-    // With ann between them, the others can't get in each other's way.
-    names = ["bob", "ann", "cy"]
-    begin(names)
-    for round in 1..=24 {
-      order = if 8 < round <= 16 { ["cy", "ann", "bob"] } else { names }
-      for name in order {
-        if name != "ann" {
-          if round >= 10 { wait(175s) }
-          play_to_last(name, round)
-        } else if round <= 10 {
-          _ = send("ann", "pass\n")
-        }
+// Plays 24 rounds, in which ann only passes and so is out after the tenth. She sits between the
+// others, so they can't get in each other's way. `before_move` is called for each of their turns.
+fn play_whole_game(before_move: fn(Str, Int)) {
+  begin(["bob", "ann", "cy"])
+  for round in 1..=24 {
+    order = if 8 < round <= 16 { ["cy", "ann", "bob"] } else { ["bob", "ann", "cy"] }
+    for name in order {
+      if name != "ann" {
+        before_move(name, round)
+        play_to_last(name, round)
+      } else if round <= 10 {
+        _ = send("ann", "pass\n")
       }
     }
+  }
+}
+
+test "a silent watcher sees the end of a slow game, and then has the usual time" with scenarios {
+  with_server(() => {
+    play_whole_game((_, round) => if round >= 10 { wait(175s) })
 
     expect receive("ann").ends_with("Type start to play again.\n")
     for name in ["bob", "cy"] { _ = send(name, "leave\n") }
@@ -505,5 +514,36 @@ test "a player whose connection closes keeps their robot and their name" with sc
     expect receive("bob") == "ann is cut off.\n"
     expect send("bob", "look\n") == picture
     expect send("other", "ann\n") == "{welcome}No: that name is taken. Try another.\n"
+  })
+}
+
+test "a player who's away at the end is in the scores, but not in the rematch" with scenarios {
+  with_server(() => {
+    play_whole_game((name, round) => if round == 24 and name == "cy" { close("bob") })
+    expect receive("ann").ends_with("""
+      bob is cut off.
+      cy passes.
+      The game is over: bob 0, ann 0, cy 0. Nobody won a prize. Type start to play again.
+      bob leaves bench oak.
+
+      """)
+    enter("bob")
+    expect send("bob", "benches\n") == "oak: ann, cy\n"
+    expect send("cy", "start\n").ends_with("It's ann's turn.\n")
+  })
+}
+
+test "a player whose robot is out leaves by disconnecting" with scenarios {
+  with_server(() => {
+    begin(["ann", "bob"])
+    for _ in 0..8 {
+      for name in ["ann", "bob"] { _ = send(name, "pass\n") }
+    }
+
+    for name in ["bob", "ann", "bob"] { _ = send(name, "pass\n") }
+    expect receive("ann").contains("bob's arm has worn out.")
+    close("bob")
+    expect receive("ann") == "bob leaves bench oak.\n"
+    enter("bob")
   })
 }

@@ -28,7 +28,10 @@ type SessionId = Int
 // One connection, from when its player has given their name.
 pub type Session { name: Text, id: SessionId }
 
-type Player { session: SessionId, bench: Text? = none }
+// Only a player whose robot is working in a game can be away.
+type Presence = connected(SessionId) | away
+
+type Player { presence: Presence, bench: Text? = none }
 
 // A bench lasts as long as somebody is at it. Its players are in the order of their seats.
 // Nobody joins during a game, so each of them has the robot of the same name.
@@ -61,7 +64,7 @@ pub fn new(turn_time: Duration) -> SharedState<Workshop> {
 pub fn Workshop.enter(edit self, edit tx: Tx, name: Str) -> Session fails Refused {
   if @players.has(name) { fail Refused { reason: "that name is taken. Try another" } }
   session = @open_session(name)
-  @players.put(name, Player { session: session.id })
+  @players.put(name, Player { presence: :connected(session.id) })
   @tell(edit tx, name, "Hello, {name}. Type rules, help, or join NAME to go to a bench.")
   session
 }
@@ -73,11 +76,18 @@ fn Workshop.open_session(edit self, name: Str) -> Session {
   Session { name, id }
 }
 
+// A connection has ended. If its player has a working robot, their seat is kept.
 pub fn Workshop.exit(edit self, edit tx: Tx, session: Session) {
-  name = session.name
-  if @players.at(name).bench is some(bench_name) { @leave(edit tx, name, bench_name) }
-  @players.remove(name)
   @outboxes.remove(session.id)
+  name = session.name
+  bench_name = copy @players.at(name).bench else return @players.remove(name)
+  @players.at_to_edit(name).presence = :away
+  if @benches.at(bench_name).game is some(state)
+      and state.robots[seat_of(state, name)].is_working() {
+    @announce(edit tx, bench_name, "{name} is cut off.")
+  } else {
+    @leave(edit tx, name, bench_name)
+  }
 }
 
 pub fn Workshop.run(edit self, edit tx: Tx, session: Session, asked: Command) fails Refused {
@@ -85,7 +95,10 @@ pub fn Workshop.run(edit self, edit tx: Tx, session: Session, asked: Command) fa
   match asked {
     :help => @tell(edit tx, name, command.help)
     :rules => @tell(edit tx, name, command.rules.trim_end())
-    :quit => @dismiss(edit tx, session.id, "Goodbye.")
+    :quit => {
+      @dismiss(edit tx, session.id, "Goodbye.")
+      if copy @players.at(name).bench is some(bench_name) { @leave(edit tx, name, bench_name) }
+    }
     :benches => @tell(edit tx, name, @list_benches())
     :join(bench_name) => @join(edit tx, name, bench_name)
     :leave => @leave(edit tx, name, @bench_of(name))
@@ -154,11 +167,8 @@ fn count_arrival(edit arrivals: Window) fails Refused {
 }
 
 fn Workshop.leave(edit self, edit tx: Tx, name: Str, bench_name: Str) {
-  @announce(edit tx, bench_name, "{name} leaves bench {bench_name}.")
-  @players.at_to_edit(name).bench = none
-  edit bench = @benches.at_to_edit(bench_name)
-  bench.players.retain(player => player != name)
-  if bench.players.is_empty() { return @benches.remove(bench_name) }
+  @unseat(edit tx, name, bench_name)
+  edit bench = @benches.get_to_edit(bench_name) else return
   edit state = bench.game else return
   seat = seat_of(state, name)
   mover = state.turn() else panic("a game that's over is cleared away")
@@ -173,6 +183,17 @@ fn Workshop.leave(edit self, edit tx: Tx, name: Str, bench_name: Str) {
     @tell(edit tx, state.robots[mover].name, referee.briefing(state, mover))
   }
 }
+
+// Takes a player from the bench, which goes too if they were its last. The game is left alone.
+fn Workshop.unseat(edit self, edit tx: Tx, name: Str, bench_name: Str) {
+  @announce(edit tx, bench_name, "{name} leaves bench {bench_name}.")
+  if @is_away(name) { @players.remove(name) } else { @players.at_to_edit(name).bench = none }
+  edit bench = @benches.at_to_edit(bench_name)
+  bench.players.retain(player => player != name)
+  if bench.players.is_empty() { @benches.remove(bench_name) }
+}
+
+fn Workshop.is_away(self, name: Str) -> Bool { @players.at(name).presence is :away }
 
 fn Workshop.start(edit self, edit tx: Tx, bench_name: Str) fails Refused {
   edit bench = @benches.at_to_edit(bench_name)
@@ -211,26 +232,30 @@ fn Workshop.make_move(edit self, edit tx: Tx, name: Str, move: Move) fails Refus
 fn Workshop.call_next_turn(edit self, edit tx: Tx, bench_name: Str) {
   bench = copy @benches.at(bench_name)
   state = bench.game else panic("there's no game")
-  seat = state.turn() else {
-    @announce(edit tx, bench_name, referee.verdict(state))
-
-    // The next player goes first in the next game. If this game's first has left, they already do.
-    next = if bench.players[0] == state.robots[0].name { 1 } else { 0 }
-    players = bench.players[next..] + bench.players[..next]
-    @benches.put(bench_name, Bench {
-      players,
-      last_game_ended: Clock.monotonic(),
-      joins: bench.joins,
-    })
-
-    return
-  }
-
+  seat = state.turn() else return @end_game(edit tx, bench_name, state)
   @benches.at_to_edit(bench_name).turn_ends = Clock.monotonic() + @turn_time
   mover = state.robots[seat].name
   for player in bench.players {
     message = if player == mover { referee.briefing(state, seat) } else { "It's {mover}'s turn." }
     @tell(edit tx, player, message)
+  }
+}
+
+fn Workshop.end_game(edit self, edit tx: Tx, bench_name: Str, state: Game) {
+  @announce(edit tx, bench_name, referee.verdict(state))
+
+  // The next player goes first in the next game. If this game's first has left, they already do.
+  bench = copy @benches.at(bench_name)
+  next = if bench.players[0] == state.robots[0].name { 1 } else { 0 }
+  players = bench.players[next..] + bench.players[..next]
+  @benches.put(bench_name, Bench {
+    players,
+    last_game_ended: Clock.monotonic(),
+    joins: bench.joins,
+  })
+
+  for player in bench.players {
+    if @is_away(player) { @unseat(edit tx, player, bench_name) }
   }
 }
 
@@ -285,8 +310,9 @@ pub fn Workshop.refuse(edit self, edit tx: Tx, session: Session, refused: Refuse
   @post(edit tx, session.id, refused.in_words())
 }
 
+// Nothing is kept for a player who's away.
 pub fn Workshop.tell(edit self, edit tx: Tx, name: Str, message: Str) {
-  @post(edit tx, @players.at(name).session, message)
+  if @players.at(name).presence is :connected(id) { @post(edit tx, id, message) }
 }
 
 fn Workshop.dismiss(edit self, edit tx: Tx, id: SessionId, goodbye: Str) {

@@ -3,7 +3,9 @@ import random
 import ./model
 
 fn session_of(name: Str) -> Session {
-  Session { name, id: shared_state.read(Shared, shop => shop.players.at(name).session) }
+  :connected(id) =
+    shared_state.read(Shared, shop => shop.players.at(name).presence) else panic("{name} is away")
+  Session { name, id }
 }
 
 fn connect(name: Str) {
@@ -169,7 +171,7 @@ test "whatever happens at a bench, the list that the mover was last sent is stil
       // A departure before the first fittings would only make for an emptier game.
       0 | 1 if state.round > 7 => {
         leaver = names.remove(rng.below(names.size))
-        if rng.below(2) == 0 { run_line(leaver, "leave") } else { disconnect(leaver) }
+        run_line(leaver, if rng.below(2) == 0 { "leave" } else { "quit" })
       }
       2 => {
         later = Clock.monotonic() + 3m
@@ -194,6 +196,7 @@ test "whatever strangers do over and over, a player is sent only a few KB at onc
       name = stranger.name
       match prank {
         :reconnect => {
+          run_line(name, "quit")
           disconnect(name)
           connect(name)
         }
