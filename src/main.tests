@@ -547,3 +547,57 @@ test "a player whose robot is out leaves by disconnecting" with scenarios {
     enter("bob")
   })
 }
+
+const ann_times_out = "ann has run out of time.\nann passes.\n"
+
+// Lets ann's turn run out, and returns what bob hears.
+fn wait_out_turn() -> Text {
+  _ = receive("bob")
+  wait(181s)
+  receive("bob")
+}
+
+test "a player who's away leaves at their second timeout, and their name is free" with scenarios {
+  with_server(() => {
+    begin(["ann", "bob"])
+    close("ann")
+    heard = wait_out_turn()
+    expect heard.starts_with(ann_times_out)
+      and heard.contains("A ann: 0 points, arm S H 2 G (9 turns")
+    _ = send("bob", "pass\n")
+    last = wait_out_turn()
+    expect last.starts_with("{ann_times_out}ann leaves bench oak.\n")
+    expect last.contains("A ann: 0 points, out of the game") and last.count("Your turn, bob") == 1
+    enter("ann")
+  })
+}
+
+test "a player whose arm wears out while they're away leaves" with scenarios {
+  with_server(() => {
+    begin(["bob", "ann"])
+    for _ in 0..8 {
+      for name in ["bob", "ann"] { _ = send(name, "pass\n") }
+    }
+
+    for name in ["ann", "bob"] { _ = send(name, "pass\n") }
+    close("ann")
+    expect wait_out_turn()
+      .starts_with("{ann_times_out}ann's arm has worn out.\nann leaves bench oak.\n")
+    enter("ann")
+  })
+}
+
+test "a game goes on with everyone away, until the last of them has left" with scenarios {
+  with_server(() => {
+    begin(["ann", "bob"])
+    for name in ["ann", "bob"] { close(name) }
+    enter("cy")
+    for listing in ["ann, bob", "ann, bob", "ann, bob", "bob"] {
+      expect send("cy", "benches\n") == "oak: {listing} (playing)\n"
+      wait(181s)
+    }
+
+    expect send("cy", "benches\n").starts_with("There are no benches yet.")
+    for name in ["ann", "bob"] { enter(name) }
+  })
+}

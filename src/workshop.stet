@@ -14,6 +14,7 @@ const max_outbox_size = 64 << 10
 // Each arrival is news for a whole bench, so without this a stranger could fill those outboxes.
 const arrival_limit = rate_limit.WindowLimit { n: 10, per: 10s }
 
+const max_timeouts_away = 2
 const max_benches_listed = 50
 const output_added = tasks.Notify.new()
 
@@ -28,8 +29,9 @@ type SessionId = Int
 // One connection, from when its player has given their name.
 pub type Session { name: Text, id: SessionId }
 
-// Only a player whose robot is working in a game can be away.
-type Presence = connected(SessionId) | away
+// Only a player whose robot is working in a game can be away. `timeouts` counts their turns that
+// have timed out since they were cut off.
+type Presence = connected(SessionId) | away(timeouts: Int)
 
 type Player { presence: Presence, bench: Text? = none }
 
@@ -81,7 +83,7 @@ pub fn Workshop.exit(edit self, edit tx: Tx, session: Session) {
   @outboxes.remove(session.id)
   name = session.name
   bench_name = copy @players.at(name).bench else return @players.remove(name)
-  @players.at_to_edit(name).presence = :away
+  @players.at_to_edit(name).presence = :away(0)
   if @benches.at(bench_name).game is some(state)
       and state.robots[seat_of(state, name)].is_working() {
     @announce(edit tx, bench_name, "{name} is cut off.")
@@ -193,7 +195,7 @@ fn Workshop.unseat(edit self, edit tx: Tx, name: Str, bench_name: Str) {
   if bench.players.is_empty() { @benches.remove(bench_name) }
 }
 
-fn Workshop.is_away(self, name: Str) -> Bool { @players.at(name).presence is :away }
+fn Workshop.is_away(self, name: Str) -> Bool { @players.at(name).presence is :away(_) }
 
 fn Workshop.start(edit self, edit tx: Tx, bench_name: Str) fails Refused {
   edit bench = @benches.at_to_edit(bench_name)
@@ -281,10 +283,21 @@ fn Workshop.pass_if_late(edit self, edit tx: Tx, bench_name: Str, now: Monotonic
   // The player may have moved since the bench was found.
   bench = @benches.get(bench_name) else return
   if not bench.is_late(now) { return }
-  state = bench.game else panic("only a game has turns")
-  name = copy state.robots[state.turn() else panic("a game that's over is cleared away")].name
-  @announce(edit tx, bench_name, "{name} has run out of time.")
-  @make_move(edit tx, name, :pass) catch _ { panic("a robot can always pass on its turn") }
+  edit state = @benches.at_to_edit(bench_name).game else panic("only a game has turns")
+  seat = state.turn() else panic("a game that's over is cleared away")
+  news = referee.make(edit state, seat, :pass) catch _ { panic("a robot can pass on its turn") }
+  robot = copy state.robots[seat]
+  var must_leave = false
+  if edit @players.at_to_edit(robot.name).presence is :away(timeouts) {
+    timeouts += 1
+    must_leave = timeouts == max_timeouts_away or not robot.is_working()
+  }
+
+  // They leave before the next turn is called, so that its drawing shows their robot as out.
+  if must_leave { state.retire(seat) }
+  @announce(edit tx, bench_name, "{robot.name} has run out of time.\n{news}")
+  if must_leave { @unseat(edit tx, robot.name, bench_name) }
+  if @benches.has(bench_name) { @call_next_turn(edit tx, bench_name) }
 }
 
 fn Workshop.announce(edit self, edit tx: Tx, bench_name: Str, news: Str) {
