@@ -44,7 +44,10 @@ pub const help = """
   fit S H 4 G      fits that arm, and it's still your turn
   pass             folds your arm and takes nothing
   leave            leaves your bench, and its game for good
-  quit             ends the connection
+  quit             leaves for good, and ends the connection
+
+  You're sent a key when a game begins. If you're cut off, connect again and
+  give your name and that key, before two of your turns have timed out.
   """
 
 pub fn parse(line: Str) -> Command fails Refused {

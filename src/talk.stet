@@ -4,6 +4,7 @@ import shared_state
 import tasks
 import server/listener
 import ./command { Refused }
+import ./key
 import ./workshop { Session, Shared }
 
 const max_line_size = 256
@@ -74,9 +75,13 @@ fn greet(edit connection: listener.Connection) -> Guest {
   }
 }
 
-fn sign_in(name: Str) -> Session fails Refused {
-  if not command.is_name(name) { fail Refused { reason: "{command.name_rule}. Try another" } }
-  shared_state.change(Shared, (shop, tx) => shop.enter(edit tx, name))
+// Two words may be a name with a key, right or wrong, or just a name that has a space in it.
+fn sign_in(line: Str) -> Session fails Refused {
+  shared_state.change(Shared, (shop, tx) => match line.words().list() {
+    [name] if command.is_name(name) => shop.enter(edit tx, name)
+    [name, word] if key.could_be(word) or shop.is_taken(name) => shop.come_back(edit tx, name, word)
+    else => fail Refused { reason: "{command.name_rule}. Try another" }
+  })
 }
 
 // The listener calls this whenever a connection ends, unless handle_connection returned normally.

@@ -6,6 +6,7 @@ import tasks
 import ./command { Command, Move, Refused }
 import ./drawing
 import ./game { Game }
+import ./key { Key }
 import ./referee
 
 // A player who falls further behind than this is disconnected.
@@ -33,7 +34,8 @@ pub type Session { name: Text, id: SessionId }
 // have timed out since they were cut off.
 type Presence = connected(SessionId) | away(timeouts: Int)
 
-type Player { presence: Presence, bench: Text? = none }
+// A player has a key only while there's a game at their bench.
+type Player { presence: Presence, bench: Text? = none, key: Key? = none }
 
 // A bench lasts as long as somebody is at it. Its players are in the order of their seats.
 // Nobody joins during a game, so each of them has the robot of the same name.
@@ -71,6 +73,33 @@ pub fn Workshop.enter(edit self, edit tx: Tx, name: Str) -> Session fails Refuse
   session
 }
 
+// Gives a player's robot to a new connection, and takes it from any that still has it.
+pub fn Workshop.come_back(edit self, edit tx: Tx, name: Str, given: Str) -> Session fails Refused {
+  if not (@players.get(name)?.key is some(expected) and expected.matches(given)) {
+    fail Refused { reason: "that name and key don't match. Try another" }
+  }
+
+  session = @open_session(name)
+  edit player = @players.at_to_edit(name)
+  bench_name = copy player.bench else panic("a player with a key is at a bench")
+  if replace(edit player.presence, :connected(session.id)) is :connected(earlier) {
+    @dismiss(edit tx, earlier, "You've connected from somewhere else. Goodbye.")
+  }
+
+  @announce(edit tx, bench_name, "{name} is back.")
+  state = @benches.at(bench_name).game else panic("a player with a key is in a game")
+  if state.turn() != seat_of(state, name) { @tell(edit tx, name, drawing.whole(state)) }
+  @tell(edit tx, name, turn_notice(state, name))
+  session
+}
+
+pub fn Workshop.is_taken(self, name: Str) -> Bool { @players.has(name) }
+
+// Returns false once another connection has taken over, whoever has the name by now.
+fn Workshop.is_in_control(self, session: Session) -> Bool {
+  @players.get(session.name)?.presence == :connected(session.id)
+}
+
 fn Workshop.open_session(edit self, name: Str) -> Session {
   id = @next_session
   @next_session += 1
@@ -81,6 +110,7 @@ fn Workshop.open_session(edit self, name: Str) -> Session {
 // A connection has ended. If its player has a working robot, their seat is kept.
 pub fn Workshop.exit(edit self, edit tx: Tx, session: Session) {
   @outboxes.remove(session.id)
+  if not @is_in_control(session) { return }
   name = session.name
   bench_name = copy @players.at(name).bench else return @players.remove(name)
   @players.at_to_edit(name).presence = :away(0)
@@ -93,6 +123,7 @@ pub fn Workshop.exit(edit self, edit tx: Tx, session: Session) {
 }
 
 pub fn Workshop.run(edit self, edit tx: Tx, session: Session, asked: Command) fails Refused {
+  if not @is_in_control(session) { return }
   name = session.name
   match asked {
     :help => @tell(edit tx, name, command.help)
@@ -189,13 +220,12 @@ fn Workshop.leave(edit self, edit tx: Tx, name: Str, bench_name: Str) {
 // Takes a player from the bench, which goes too if they were its last. The game is left alone.
 fn Workshop.unseat(edit self, edit tx: Tx, name: Str, bench_name: Str) {
   @announce(edit tx, bench_name, "{name} leaves bench {bench_name}.")
-  if @is_away(name) { @players.remove(name) } else { @players.at_to_edit(name).bench = none }
+  presence = @players.at(name).presence
+  if presence is :away(_) { @players.remove(name) } else { @players.put(name, Player { presence }) }
   edit bench = @benches.at_to_edit(bench_name)
   bench.players.retain(player => player != name)
   if bench.players.is_empty() { @benches.remove(bench_name) }
 }
-
-fn Workshop.is_away(self, name: Str) -> Bool { @players.at(name).presence is :away(_) }
 
 fn Workshop.start(edit self, edit tx: Tx, bench_name: Str) fails Refused {
   edit bench = @benches.at_to_edit(bench_name)
@@ -212,7 +242,18 @@ fn Workshop.start(edit self, edit tx: Tx, bench_name: Str) fails Refused {
 
   // The first player is about to see it anyway.
   for player in players[1..] { @tell(edit tx, player, picture) }
+  for player in players { @give_key(edit tx, player) }
   @call_next_turn(edit tx, bench_name)
+}
+
+fn Workshop.give_key(edit self, edit tx: Tx, name: Str) {
+  fresh = Key.new()
+  @tell(
+    edit tx,
+    name,
+    "If you're cut off, connect again and give your name as: {name} {fresh.text}",
+  )
+  @players.at_to_edit(name).key = fresh
 }
 
 fn Workshop.make_move(edit self, edit tx: Tx, name: Str, move: Move) fails Refused {
@@ -234,13 +275,16 @@ fn Workshop.make_move(edit self, edit tx: Tx, name: Str, move: Move) fails Refus
 fn Workshop.call_next_turn(edit self, edit tx: Tx, bench_name: Str) {
   bench = copy @benches.at(bench_name)
   state = bench.game else panic("there's no game")
-  seat = state.turn() else return @end_game(edit tx, bench_name, state)
+  if state.turn() is none { return @end_game(edit tx, bench_name, state) }
   @benches.at_to_edit(bench_name).turn_ends = Clock.monotonic() + @turn_time
+  for player in bench.players { @tell(edit tx, player, turn_notice(state, player)) }
+}
+
+// What this player is sent as the present turn begins.
+fn turn_notice(state: Game, name: Str) -> Text {
+  seat = state.turn() else panic("a game that's over is cleared away")
   mover = state.robots[seat].name
-  for player in bench.players {
-    message = if player == mover { referee.briefing(state, seat) } else { "It's {mover}'s turn." }
-    @tell(edit tx, player, message)
-  }
+  if name == mover { referee.briefing(state, seat) } else { "It's {mover}'s turn." }
 }
 
 fn Workshop.end_game(edit self, edit tx: Tx, bench_name: Str, state: Game) {
@@ -257,7 +301,8 @@ fn Workshop.end_game(edit self, edit tx: Tx, bench_name: Str, state: Game) {
   })
 
   for player in bench.players {
-    if @is_away(player) { @unseat(edit tx, player, bench_name) }
+    @players.at_to_edit(player).key = none
+    if @players.at(player).presence is :away(_) { @unseat(edit tx, player, bench_name) }
   }
 }
 
@@ -306,7 +351,7 @@ fn Workshop.announce(edit self, edit tx: Tx, bench_name: Str, news: Str) {
 
 // Until this time, a player's silence isn't held against them. They're sent news when it changes.
 pub fn Workshop.excused_until(self, session: Session) -> MonotonicTime {
-  bench = @benches.at(@players.at(session.name).bench else return MonotonicTime.distant_past())
+  bench = @benches.at(@players.get(session.name)?.bench else return MonotonicTime.distant_past())
   if bench.game is none { bench.last_game_ended } else { MonotonicTime.distant_future() }
 }
 
