@@ -748,3 +748,25 @@ test "a name and a key aren't mistaken for a browser's request" with scenarios {
     expect send("new", line.upper_ascii()).contains("{name} is back.")
   })
 }
+
+test "a robot accepts ten returns in ten seconds, and wrong keys don't count" with scenarios {
+  with_server(() => {
+    (ann_key, bob_key) = begin_with_keys()
+    expect send("eve", "ann {bob_key}\n".repeat(20)) == "{welcome}{mismatch.repeat(20)}"
+    for n in 1..=10 {
+      expect send("ann-{n}", "ann {ann_key}\n").contains("ann is back.")
+    }
+
+    _ = receive("bob")
+    expect send("ann-11", "ann {ann_key}\n") == "{welcome}{too_many}"
+    expect send("eve", "ann {bob_key}\n") == mismatch
+    expect receive("bob") == ""
+    expect send("ann-10", "pass\n") == "ann passes.\nIt's bob's turn.\n"
+    expect send("bob-2", "bob {bob_key}\n").contains("bob is back.")
+
+    wait(5s)
+    expect send("ann-11", "ann {ann_key}\n".repeat(20)) == too_many.repeat(20)
+    wait(4s)
+    expect send("ann-11", "ann {ann_key}\n").starts_with("ann is back.\n")
+  })
+}

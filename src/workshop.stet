@@ -34,8 +34,13 @@ pub type Session { name: Text, id: SessionId }
 // have timed out since they were cut off.
 type Presence = connected(SessionId) | away(timeouts: Int)
 
-// A player has a key only while there's a game at their bench.
-type Player { presence: Presence, bench: Text? = none, key: Key? = none }
+// A player has a key only while there's a game at their bench. `returns` counts its uses.
+type Player {
+  presence: Presence,
+  bench: Text? = none,
+  key: Key? = none,
+  returns: Window = Window.new(),
+}
 
 // A bench lasts as long as somebody is at it. Its players are in the order of their seats.
 // Nobody joins during a game, so each of them has the robot of the same name.
@@ -79,6 +84,7 @@ pub fn Workshop.come_back(edit self, edit tx: Tx, name: Str, given: Str) -> Sess
     fail Refused { reason: "that name and key don't match. Try another" }
   }
 
+  count_arrival(edit @players.at_to_edit(name).returns)
   session = @open_session(name)
   edit player = @players.at_to_edit(name)
   bench_name = copy player.bench else panic("a player with a key is at a bench")
@@ -253,7 +259,9 @@ fn Workshop.give_key(edit self, edit tx: Tx, name: Str) {
     name,
     "If you're cut off, connect again and give your name as: {name} {fresh.text}",
   )
-  @players.at_to_edit(name).key = fresh
+  edit player = @players.at_to_edit(name)
+  player.key = fresh
+  player.returns = Window.new()
 }
 
 fn Workshop.make_move(edit self, edit tx: Tx, name: Str, move: Move) fails Refused {

@@ -182,8 +182,16 @@ test "whatever happens at a bench, the list that the mover was last sent is stil
   }
 }
 
+fn key_of(name: Str) -> Text? {
+  shared_state.read(Shared, shop => copy shop.players.at(name).key)?.text
+}
+
+fn return_with(name: Str, given: Str) -> Session {
+  shared_state.change(Shared, (shop, tx) => shop.come_back(edit tx, name, given))
+}
+
 type Stranger = eve | mal
-type Prank = join | leave | reconnect | start | pass | look
+type Prank = join | leave | reconnect | use_key | start | pass | look
 type Pranks = List<(Stranger, Prank)> where it.size <= 12
 
 // No time passes here, so this is all that a player has to read to keep up with any flood.
@@ -199,6 +207,9 @@ test "whatever strangers do over and over, a player is sent only a few KB at onc
           run_line(name, "quit")
           disconnect(name)
           connect(name)
+        }
+        :use_key => if key_of(name) is some(own) {
+          _ = return_with(name, own) catch _ { continue }
         }
         :join => run_line(name, "join oak") catch _ {}
         :leave | :start | :pass | :look => run_line(name, prank.name) catch _ {}
