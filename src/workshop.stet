@@ -80,6 +80,20 @@ pub fn Workshop.enter(edit self, edit tx: Tx, name: Str) -> Session fails Refuse
 
 // Gives a player's robot to a new connection, and takes it from any that still has it.
 pub fn Workshop.come_back(edit self, edit tx: Tx, name: Str, given: Str) -> Session fails Refused {
+  // It takes that player's own key, and any other changes nothing.
+  claim if not (old self).has_key(name, given) { fails and identical(self, old self) }
+
+  // No game and no clock is touched.
+  claim identical(@benches, old @benches)
+
+  // Only the new connection is then in control.
+  claim if succeeds {
+    result.name == name
+      and @players.get(name)?.presence == :connected(result.id)
+      and result.id == old @next_session
+      and @next_session == result.id + 1
+  }
+
   if not (@players.get(name)?.key is some(expected) and expected.matches(given)) {
     fail Refused { reason: "that name and key don't match. Try another" }
   }
@@ -99,6 +113,10 @@ pub fn Workshop.come_back(edit self, edit tx: Tx, name: Str, given: Str) -> Sess
   session
 }
 
+spec fn Workshop.has_key(self, name: Str, given: Str) -> Bool {
+  @players.get(name) is some(player) and player.key is some(own) and own.text == given
+}
+
 pub fn Workshop.is_taken(self, name: Str) -> Bool { @players.has(name) }
 
 // Returns false once another connection has taken over, whoever has the name by now.
@@ -115,6 +133,14 @@ fn Workshop.open_session(edit self, name: Str) -> Session {
 
 // A connection has ended. If its player has a working robot, their seat is kept.
 pub fn Workshop.exit(edit self, edit tx: Tx, session: Session) {
+  // The end of one that has been taken over is nothing to any player or bench.
+  claim if (old @players).get(session.name)?.presence != :connected(session.id) {
+    identical(self, Workshop { ..old self, outboxes: @outboxes })
+  }
+
+  // Being cut off touches no game and no clock.
+  claim if (old self).has_working_robot(session.name) { identical(@benches, old @benches) }
+
   @outboxes.remove(session.id)
   if not @is_in_control(session) { return }
   name = session.name
@@ -128,7 +154,18 @@ pub fn Workshop.exit(edit self, edit tx: Tx, session: Session) {
   }
 }
 
+spec fn Workshop.has_working_robot(self, name: Str) -> Bool {
+  @players.get(name)?.bench is some(bench_name)
+    and @benches.get(bench_name)?.game is some(state)
+    and every robot in state.robots { robot.name != name or robot.is_working() }
+}
+
 pub fn Workshop.run(edit self, edit tx: Tx, session: Session, asked: Command) fails Refused {
+  // A connection that has been taken over can do nothing.
+  claim if (old @players).get(session.name)?.presence != :connected(session.id) {
+    identical(self, old self)
+  }
+
   if not @is_in_control(session) { return }
   name = session.name
   match asked {
