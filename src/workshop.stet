@@ -59,6 +59,14 @@ pub type Workshop {
   outboxes: Table<SessionId, Outbox> = Table(),
   next_session: SessionId = 0,
 }
+  // Nothing but entering a name or giving a key puts a connection in control of a player.
+  claim every method except [enter, come_back, visit_tables] {
+    @next_session >= old @next_session and every name: Text {
+      if @players.get(name)?.presence is some(:connected(id)) {
+        (old @players).get(name)?.presence == :connected(id)
+      }
+    }
+  }
 
 fn Workshop.visit_tables(edit self, edit visitor: Visitor) {
   @players.visit(edit visitor)
@@ -71,6 +79,11 @@ pub fn new(turn_time: Duration) -> SharedState<Workshop> {
 }
 
 pub fn Workshop.enter(edit self, edit tx: Tx, name: Str) -> Session fails Refused {
+  // A name alone never gets a player who's there already, even one who's away.
+  claim fails == (old @players).has(name)
+  claim if fails { identical(self, old self) }
+  claim @leaves_other_players(old self, name)
+
   if @players.has(name) { fail Refused { reason: "that name is taken. Try another" } }
   session = @open_session(name)
   @players.put(name, Player { presence: :connected(session.id) })
@@ -83,8 +96,8 @@ pub fn Workshop.come_back(edit self, edit tx: Tx, name: Str, given: Str) -> Sess
   // It takes that player's own key, and any other changes nothing.
   claim if not (old self).has_key(name, given) { fails and identical(self, old self) }
 
-  // No game and no clock is touched.
-  claim identical(@benches, old @benches)
+  // No game, no clock and no other player is touched.
+  claim identical(@benches, old @benches) and @leaves_other_players(old self, name)
 
   // Only the new connection is then in control.
   claim if succeeds {
@@ -111,6 +124,12 @@ pub fn Workshop.come_back(edit self, edit tx: Tx, name: Str, given: Str) -> Sess
   if state.turn() != seat_of(state, name) { @tell(edit tx, name, drawing.whole(state)) }
   @tell(edit tx, name, turn_notice(state, name))
   session
+}
+
+spec fn Workshop.leaves_other_players(self, was: Workshop, name: Str) -> Bool {
+  every other: Text {
+    other == name or identical(@players.get(other), was.players.get(other))
+  }
 }
 
 spec fn Workshop.has_key(self, name: Str, given: Str) -> Bool {
