@@ -2,6 +2,7 @@
 import net
 import shared_state
 import tasks
+import server/config
 import server/listener
 import ./command { Refused }
 import ./key
@@ -66,6 +67,11 @@ fn greet(edit connection: listener.Connection) -> Guest {
   loop {
     connection.mark_idle()
     line = connection.read_line(max_line_size).utf8_lossy().trim().lower_ascii()
+
+    // A game outlasts its connections, so the limit on those doesn't keep abandoned games from
+    // filling the memory. Each takes a new name, and the room that's left is for players who are
+    // here already.
+    if command.is_name(line) and not config.has_memory_for_growth() { fail listener.EndReason.full }
     session = sign_in(line) catch e {
       connection.send("{e.in_words()}\n")
       continue

@@ -43,13 +43,11 @@ fn main() {
   reminder = ask(edit bob, "bob\njoin oak\nstart\n", "If you're cut off")
 
   var games = 0
-  while games < max_games and (abandon_game(port, games) catch _ { false }) { games += 1 }
+  while games < max_games and abandon_game(port, games) { games += 1 }
   if not (1000 < games < max_games) { panic("the server took {games} games") }
 
   // The stranger keeps trying.
-  for n in 1..=200 {
-    _ = abandon_game(port, games + n) catch _ { false }
-  }
+  for n in 1..=200 { _ = abandon_game(port, games + n) }
 
   socket = net.connect("127.0.0.1", port)
   var bob_again = listener.wrap_outgoing(socket.id(), 30s)
