@@ -11,8 +11,10 @@ out, and make it good enough to get at the prizes in the middle of the bench.
 
 Each player connects with a line-by-line client, such as `nc 127.0.0.1 7000`, and types a name and
 then `join oak`, or any other name for a bench. Once two to four are there, one of them types
-`start`. A player has three minutes for a turn, which `--turn-time 90s` changes. There are no
-passwords, and nothing is saved.
+`start`. A player has three minutes for a turn, which `--turn-time 90s` changes.
+
+Benches have no passwords, so anyone who can connect may take a free seat and start a game. Nothing
+is saved when the server stops.
 
 ## Playing
 Type `rules` for [the rules](src/rules.txt), and `help` for the commands. On your turn you're sent
@@ -46,6 +48,19 @@ pointing its hinge up.
 
 `1 H 4 G` reaches a bronze. The gold takes two hinges, as in `1 H 2 3 H 1 G`.
 
+## If you're cut off
+When a game begins, you alone are sent a key:
+
+    If you're cut off, connect again and give your name as: ann ey9pvfk8na
+
+If your connection ends, your robot stays where it is and your turns time out as usual. Connect
+again before two of them have, and type your name and the key when you're asked for a name. The
+clock doesn't restart. That also works while your old connection still seems open, and closes it.
+
+Anyone who has the key can take your robot, so keep it to yourself. It works until you leave or the
+game ends. `leave` and `quit` are final, and so is disconnecting once your robot is out. You also
+leave if your arm wears out, or the game ends, while you're away.
+
 ## What's proved
 These hold for every game, whatever is played. The rule of a move that they refer to is `route` in
 src/pose.stet, which is written apart from the code that moves an arm.
@@ -70,8 +85,15 @@ src/pose.stet, which is written apart from the code that moves an arm.
   lie, and nothing else. On your turn, each entry for your present arm is accepted, by its settings
   or by its square.
 
-The proofs begin with a move that has been read and matched to a robot, and end before anything is
-put into words. They don't say that the server never panics.
+Those proofs begin with a move that has been read and matched to a robot, and end before anything is
+put into words. These are about keeping a seat:
+- A connection gets control of a player only by giving a name that's free, or that player's name
+  and present key. Any other key changes nothing.
+- A return puts the new connection in control. One that's no longer in control can't carry out a
+  command, and its end affects no player and no bench.
+- Neither a return, nor being cut off while your robot is working, changes any game or its clock.
+
+No proof says that the server never panics.
 
 ## What's only tested
 - The words: reading commands, the drawing, and the lists as they're printed, including which arm
@@ -82,5 +104,11 @@ put into words. They don't say that the server never panics.
   the scrap come back with a shift, the order of play, that nobody's turn is skipped, when a game
   ends and who wins. Whole games on generated benches are compared with a separate model of the
   geometry, the order and the score.
-- Everything around the game: matching players to robots, rematches, the turn clock, dropped
-  connections and their limits. test/run.stet plays 200 games at once against the built server.
+- That the right key is accepted, that keys are random and sent to nobody else, when they stop
+  working, and when a player who's away has to leave. Generated games of drops, returns and timeouts
+  are compared with a separate model of the seats.
+- That strangers can't get you disconnected: the limits on joins and returns, and how much news
+  they can cause. test/abandon.stet fills the built server's memory with abandoned games.
+- Everything else around the game: matching players to robots, rematches, the turn clock, and the
+  limits on a connection, including silence. test/run.stet plays 200 games at once against the
+  built server.
