@@ -20,6 +20,7 @@ fn send(connection: Str, text: Str) -> Text {
 
 fn bury_in_news(name: Str) {
   for _ in 0..5 {
+    expect shared_state.read(Shared, shop => shop.is_taken(name))
     shared_state.change(Shared, (shop, tx) => shop.tell(edit tx, name, "x".repeat(40_000)))
     scenarios.wait(1s)
   }
