@@ -11,6 +11,11 @@
 8. Only my key gets my robot, and only one connection controls it at a time.
 9. Dropping and returning never gains me time, a turn, a part or a point.
 10. If I read what I'm sent, nobody without my key can get me disconnected.
+11. A computer player is bound by every rule that binds me, nobody can control it, and a game never
+    gets stuck on its turn.
+12. If I type a hint's command before anything else changes, it's accepted.
+13. However often someone asks for hints or plays the computer at another bench, my commands are
+    still answered within a second.
 
 ## Other rules
 README.md and src/rules.txt give the rules of play. These are the rest.
@@ -39,10 +44,19 @@ README.md and src/rules.txt give the rules of play. These are the rest.
   only that they're back.
 - At the name prompt, two words are a name and a key if that name is taken or the second word could
   be a key. Otherwise they're refused as a name.
-- In any ten seconds, a bench accepts ten joins and a robot ten returns. Refused ones don't count.
-  A bench's count lasts through its games, and goes when the bench does.
+- In any ten seconds, a bench accepts ten joins and a robot ten returns. An `add` is a join, and
+  refused ones don't count. A bench's count lasts through its games, and goes when the bench does.
 - Robots that tie share the win. If nobody has a point, nobody wins.
-- Nobody can join a bench during a game. A bench goes when its last player does.
+- Nobody can join a bench during a game, or add or remove a computer player. A bench goes when its
+  last person does, even during a game. Someone who's away or watching still counts.
+- A computer player takes the last seat, and the lowest number that's free for its level at that
+  bench. It has no key and no clock. If it ever fails to choose a move, it passes.
+- When a person joins a full bench, the computer player that was added last leaves first, wherever
+  rematches have moved its seat. A refused join removes nobody.
+- A computer player, or a hint, goes only by what the bench's drawing shows, so the same position
+  always gets the same move. A hint is refused just when `pass` would be, and in the same words.
+- A line that isn't a whole command, such as `add medium` or `remove` alone, is refused as that,
+  even away from a bench.
 - Names and commands ignore case. A player's or a bench's name is 1 to 12 ASCII letters or digits,
   and no two players have the same one. A direction can be given by its first letter.
 - Every refusal begins with `No:`. `benches` lists the first 50 by name, and counts the rest.
