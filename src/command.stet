@@ -40,7 +40,7 @@ pub const help = """
   reach c9         lists every way to reach a square
   take left 3 up   sets your joints from the shoulder out, and takes a part
   take c9          the same, with the settings that reach lists for c9
-  plan S H 4 G     shows what an arm made from your tray would reach
+  plan S H 4 G     shows what that arm would reach, and the parts you still need
   fit S H 4 G      fits that arm, and it's still your turn
   pass             folds your arm and takes nothing
   leave            leaves your bench, and its game for good

@@ -69,13 +69,12 @@ fn symbol_at(state: Game, square: Square) -> Str? {
 fn status(robot: Robot) -> Text {
   heading = "{robot.side.letter} {robot.name}: {robot.points.with_noun("point", "points")}"
   if not robot.is_working() { return "{heading}, out of the game" }
-  tray = if robot.tray.is_empty() {
-    "empty"
-  } else {
-    symbols(robot.tray.sorted_by(part => Int(part)))
-  }
+  wear = "{turns(robot.turns_left)} left"
+  "{heading}, arm {symbols(robot.arm.parts)} ({wear}), tray {tray(robot.tray)}"
+}
 
-  "{heading}, arm {symbols(robot.arm.parts)} ({turns(robot.turns_left)} left), tray {tray}"
+pub fn tray(parts: [Part]) -> Text {
+  if parts.is_empty() { "empty" } else { symbols(parts.sorted_by(part => Int(part))) }
 }
 
 pub fn symbols(parts: [Part]) -> Text { parts.map(part => part.symbol).join(" ") }

@@ -355,14 +355,22 @@ pub fn Game.path_for(self, seat: Size, settings: [Setting]) -> List<Square>
   pose.trace(robot.side.stand, pose.of_settings(robot.arm, settings), @in_the_way_of(seat))
 }
 
-// Returns the arm that these parts from the robot's tray would make, without fitting it.
-pub fn Robot.plan(self, parts: [Part]) -> Arm fails Refusal | Flaw {
-  claim succeeds == @can_build(parts)
-  claim if succeeds { result.parts == parts }
+// Returns those of these parts that the robot has yet to collect, repeats included.
+pub fn Robot.missing(self, parts: [Part]) -> List<Part> {
+  claim every kind: Part {
+    number_of(kind, result) == max(number_of(kind, parts) - number_of(kind, @tray), 0)
+  }
 
-  planned = Arm.assemble(parts)
-  _ = without(@tray, parts)
-  planned
+  var needed = copy parts
+  for at, part in @tray {
+    invariant every kind: Part {
+      number_of(kind, needed) == max(number_of(kind, parts) - number_of(kind, @tray[..at]), 0)
+    }
+
+    if needed.find(part) is some(found) { _ = needed.remove(found) }
+  }
+
+  needed
 }
 
 // Replaces the robot's arm with one that's assembled from its tray. It's still its turn afterward.

@@ -118,8 +118,8 @@ test "one part can't be used twice in an arm" {
   var game = game_with(2, [])
   game.robots[0].tray = [:rod2, :gripper]
   expect game.fit(0, [:rod2, :rod2, :gripper]) fails Refusal.not_in_tray(:rod2)
-  expect game.robots[0].plan([:rod2, :rod2, :gripper]) fails Refusal.not_in_tray(:rod2)
-  expect game.robots[0].plan([:rod2, :gripper]).life() == 12
+  expect game.robots[0].missing([:rod2, :rod2, :gripper]) == [:rod2]
+  expect game.robots[0].missing([:rod2, :gripper]).is_empty()
 }
 
 test "a replacement can be fitted on the old arm's last turn, and no later" {

@@ -24,14 +24,11 @@ pub fn answer(state: Game, seat: Size, question: Question) -> Text fails Refused
       "Ways to reach {square.name()}:\n{ways.join("\n")}"
     }
     :plan(parts) => {
-      planned = robot.plan(parts) catch e {
-        fail match e {
-          Refusal(refusal) => explain_refusal(refusal)
-          Flaw(flaw) => explain_flaw(flaw)
-        }
-      }
-
-      "That arm would last {drawing.turns(planned.life())}.\n{list_offers(state, seat, planned)}"
+      planned = Arm.assemble(parts) catch flaw { fail explain_flaw(flaw) }
+      missing = robot.missing(parts)
+      needs = if missing.is_empty() { "" } else { "You still need {drawing.tray(missing)}.\n" }
+      life = "That arm would last {drawing.turns(planned.life())}."
+      "{needs}{life}\n{list_offers(state, seat, planned)}"
     }
   }
 }

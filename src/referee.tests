@@ -69,7 +69,8 @@ test "a move that's refused says why" {
     ("plan 2 h g", "a hinge needs a rod or a slider on each side"),
     ("fit 1 1 1 1 1 1 1 1 g", "an arm has at most 8 parts"),
     ("fit 2 g", "your tray is short of a rod2"),
-    ("plan 2 g", "your tray is short of a rod2"),
+    ("fit 1 H 4 G", "your tray is short of a rod1"),
+    ("plan 1 H 4", "an arm needs a gripper"),
   ] {
     expect type_line(edit state, 0, line) == reason
   }
@@ -155,4 +156,14 @@ test "the arm with the most joints has a list that fits 80 columns" {
   listing = list_offers(state, 0, most_joints)
   expect listing.lines()[1].starts_with("  f6  gold")
   expect listing.lines().all(line => line.size <= 80)
+}
+
+test "a plan begins with the parts that are missing, in the order of a tray" {
+  var state = Game.new(["ann", "bob"], 1)
+  reply = type_line(edit state, 0, "plan 1 H 4 G")
+  expect reply.starts_with("You still need 1 4 H G.\nThat arm would last 10 turns.\nIn reach")
+  expect reply.contains("e7  bronze") and reply.contains("g7  bronze")
+
+  expect type_line(edit state, 0, "take d10").contains("hinge")
+  expect type_line(edit state, 0, "plan S H S H 2 G").starts_with("You still need 2 S S H G.\n")
 }
