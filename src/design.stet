@@ -5,7 +5,7 @@ import ./grid { Side }
 import ./reach
 
 // `reaches` has an Area for each Side. `points` is what its prizes are worth in the first shift.
-pub data Design { arm: Arm, reaches: List<Area>, prizes: Int, points: Int }
+pub data Design { arm: Arm, reaches: List<Area>, points: Int }
 
 const short: List<List<Part>> = [[:slider], [:rod1]]
 
@@ -57,7 +57,6 @@ fn Design.of(built: Arm) -> Design {
   Design {
     arm: built,
     reaches: Side.all.map(side => reach_of(built, side)),
-    prizes: prizes.size,
     points: prizes.sum(prize => prize.points),
   }
 }
