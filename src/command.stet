@@ -18,7 +18,7 @@ pub type Command =
   | make(Move)
 
 // These are about the game at the player's bench, and change nothing.
-pub type Question = look | reach | ways_to(Square) | plan(List<Part>)
+pub type Question = look | reach | ways_to(Square) | plan(List<Part>) | hint
 
 // These can only be made on the player's turn.
 pub type Move = set_joints(List<Setting>) | go_to(Square) | fit(List<Part>) | pass
@@ -43,6 +43,7 @@ pub const help = """
   plan S H 4 G     shows what that arm would reach, and the parts you still need
   fit S H 4 G      fits that arm, and it's still your turn
   pass             folds your arm and takes nothing
+  hint             says what a hard computer player would do now, and why
   leave            leaves your bench, and its game for good
   quit             leaves for good, and ends the connection
 
@@ -70,6 +71,7 @@ pub fn parse(line: Str) -> Command fails Refused {
     ["take", ..] => :make(:set_joints(parse_settings(words[1..])))
     ["plan", ..] => :ask(:plan(parse_parts(words[1..])))
     ["fit", ..] => :make(:fit(parse_parts(words[1..])))
+    ["hint"] => :ask(:hint)
     ["pass"] => :make(:pass)
     else => fail Refused { reason: "that isn't a command. Type help for a list" }
   }

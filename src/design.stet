@@ -1,7 +1,7 @@
 // The arms that the computer knows how to build, and what each can reach.
 import ./area { Area }
 import ./arm { Arm, Part }
-import ./grid { Side }
+import ./grid { Prize, Side }
 import ./reach
 
 // `reaches` has an Area for each Side. `points` is what its prizes are worth in the first shift.
@@ -52,13 +52,17 @@ fn family(limbs: [List<List<Part>>]) -> List<Design> {
 }
 
 fn Design.of(built: Arm) -> Design {
-  tips = Set.of(reach.all(built, Side.bottom.stand, []).map(way => way.tip))
-  prizes = tips.filter_map(tip => tip.prize())
   Design {
     arm: built,
     reaches: Side.all.map(side => reach_of(built, side)),
-    points: prizes.sum(prize => prize.points),
+    points: prizes_for(built).sum(prize => prize.points),
   }
+}
+
+// Returns the prizes that an arm can reach, which are alike from every side.
+pub fn prizes_for(built: Arm) -> List<Prize> {
+  tips = Set.of(reach.all(built, Side.bottom.stand, []).map(way => way.tip))
+  tips.filter_map(tip => tip.prize())
 }
 
 // Returns the squares that an arm can end on when no other is in its way.

@@ -1,3 +1,6 @@
+import ./computer
+import ./referee
+
 fn square(name: Str) -> Square { Square.parse(name) else panic("not a square") }
 
 // Returns a game whose bench holds only these parts. Seat 0 is at the bottom, and seat 1 is at the
@@ -197,4 +200,21 @@ test "taking the last prize ends the game, but only in the last shift" {
   game.prizes.retain((place, _) => place == square("e7"))
   _ = game.pick_up(0, bottom_to_e7)
   expect game.turn() == if game.round == 16 { some(1) } else { none }
+}
+
+// This is here because only this module can change what a game hides.
+test "the computer's choice doesn't depend on anything that the drawing leaves out" (seed: u64) {
+  set_time_limit(120s)
+  var game = Game.new(["ann", "bob"], seed), rng = random.new(seed)
+  while game.turn() is some(seat) {
+    var twin = copy game, lying = game.bench.entry_list()
+    rng.shuffle(edit lying)
+    rng.shuffle(edit twin.robots[seat].tray)
+    rng.shuffle(edit twin.scrap)
+    twin.bench = Map.of(lying, entry => (entry.key, entry.value))
+    twin.rng = rng
+    choice = computer.choose(game, seat, if seat == 0 { :easy } else { :hard })
+    expect computer.choose(twin, seat, if seat == 0 { :easy } else { :hard }) == choice
+    _ = referee.make(edit game, seat, choice.move())
+  }
 }

@@ -770,3 +770,21 @@ test "a robot accepts ten returns in ten seconds, and wrong keys don't count" wi
     expect send("ann-11", "ann {ann_key}\n").starts_with("ann is back.\n")
   })
 }
+
+test "a hint is for the mover alone, changes nothing, and buys no time" with scenarios {
+  with_server(() => {
+    begin(["ann", "bob"])
+    picture = send("ann", "look\n")
+    wait(170s)
+    advice = send("ann", "hint\n")
+    expect advice.count("\n") == 2 and send("ann", "HINT\n") == advice
+    expect send("bob", "hint\n") == "No: it isn't your turn.\n"
+    expect send("ann", "look\n") == picture
+    if each(false, true) {
+      wait(10s)
+      expect receive("ann") == "{ann_times_out}It's bob's turn.\n"
+    } else {
+      expect send("ann", "{advice.lines()[0].trim_prefix("Hint: ")}\n").starts_with("ann sets ")
+    }
+  })
+}

@@ -153,6 +153,25 @@ fn check_plan(state: Game, seat: Size, parts: Str) -> List<Entry> {
   listed
 }
 
+// A hint's command is accepted, and does what its reason says. It never lets an arm wear out early
+// while there's another to be made.
+fn check_hint(state: Game, seat: Size) {
+  var after = copy state
+  advice = type_line(edit after, seat, "hint") else panic("a hint was refused")
+  [first, why] = advice.lines() else panic("a hint has two lines")
+  expect why.size <= 80
+  line = first.strip_prefix("Hint: ") else panic("a hint begins with its command")
+  news = type_line(edit after, seat, line) else panic("{line} was refused")
+  if news.lines()[0].cut_text(" and takes ").1 is some(haul) {
+    expect why.starts_with("That takes {haul.trim_suffix(".")}")
+  }
+
+  robot = state.robots[seat]
+  if line == "pass" { expect fair_attempts(state, seat, robot).is_empty() }
+  can_refit = robot.tray.has(:gripper) and robot.tray.any(part => part is not :hinge | :gripper)
+  if can_refit and state.round < 24 { expect after.robots[seat].is_working() }
+}
+
 // Strings together some of the tray, with a hinge wherever one will go.
 pub fn design(tray: [Part], edit rng: random.Rng) -> Text {
   var segments = tray.filter(part => part is not :hinge | :gripper)
@@ -277,6 +296,7 @@ fn play_game(robot_count: Size, seed: u64) -> Game {
       ledger.turns_left[leaver] = 0
       ledger.move_on(leaver)
     } else {
+      check_hint(state, seat)
       if ledger.turns_left[seat] == 1 or rng.below(12) == 0 {
         parts = design(state.robots[seat].tray, edit rng)
         if type_line(edit state, seat, "fit {parts}") is not none {

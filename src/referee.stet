@@ -1,6 +1,8 @@
 // Carries out a player's questions and moves in a game, and puts what happens into words.
 import ./arm { Arm, Flaw }
 import ./command { Move, Question, Refused }
+import ./computer { Choice }
+import ./design
 import ./drawing
 import ./game { Game, Haul, Refusal, Robot }
 import ./grid { Square }
@@ -30,7 +32,44 @@ pub fn answer(state: Game, seat: Size, question: Question) -> Text fails Refused
       life = "That arm would last {drawing.turns(planned.life())}."
       "{needs}{life}\n{list_offers(state, seat, planned)}"
     }
+    :hint => {
+      if state.turn() != seat { fail explain_refusal(:not_your_turn) }
+      hint(state, computer.choose(state, seat, :hard))
+    }
   }
+}
+
+// The command to type for this choice, and then the reason for it.
+fn hint(state: Game, choice: Choice) -> Text {
+  match choice {
+    :pick_up(way, for_arm) =>
+      "Hint: take {in_words(way.settings)}\n{why_take(state, way.tip, for_arm)}"
+    :fit(next) => "Hint: fit {drawing.symbols(next.parts)}\n{why_fit(state, next)}"
+    :pass => "Hint: pass\nNothing is in reach."
+  }
+}
+
+fn why_take(state: Game, square: Square, for_arm: Arm?) -> Text {
+  haul = state.haul_at(square) else panic("the computer takes only what's there")
+  purpose = if for_arm is some(next) {
+    "for the arm {drawing.symbols(next.parts)}"
+  } else if haul is :prize(_, points) {
+    "for {points} points"
+  } else {
+    "as a spare"
+  }
+
+  "That takes the {name_of(haul)} at {square.name()}, {purpose}."
+}
+
+fn why_fit(state: Game, next: Arm) -> Text {
+  until = "until round {min(state.round + next.life() - 1, game.rounds)}"
+  prizes = design.prizes_for(next).size
+  if prizes == 0 {
+    return "That arm reaches no prize, but it keeps you in the game {until}."
+  }
+
+  "That arm reaches {prizes} of the prize squares, and it lasts {until}."
 }
 
 // Returns the news for everyone at the bench.

@@ -34,7 +34,7 @@ test "a robot that's out can still look" {
   state.retire(2)
   expect answer(state, 2, :look).contains("C cy: 0 points, out of the game")
   expect answer(state, 2, :reach) fails Refused { reason: "your robot is out of the game" }
-  for line in ["reach e3", "plan 2 g", "take e3", "fit 2 g", "pass"] {
+  for line in ["reach e3", "plan 2 g", "take e3", "fit 2 g", "pass", "hint"] {
     expect type_line(edit state, 2, line) == "your robot is out of the game"
   }
 }
@@ -166,4 +166,66 @@ test "a plan begins with the parts that are missing, in the order of a tray" {
 
   expect type_line(edit state, 0, "take d10").contains("hinge")
   expect type_line(edit state, 0, "plan S H S H 2 G").starts_with("You still need 2 S S H G.\n")
+}
+
+// Types the command that this seat is advised to, and returns the hint and the reply.
+fn follow_hint(edit state: Game, seat: Size) -> (Text, Text) {
+  advice = type_line(edit state, seat, "hint")
+  line = advice.lines()[0].strip_prefix("Hint: ") else panic("there's no hint")
+  reply = type_line(edit state, seat, line)
+  (advice, reply)
+}
+
+// Returns the hints that ann follows through a game in which bob only passes.
+fn play_by_hints(edit state: Game) -> List<Text> {
+  var hints = List<Text>()
+  while state.turn() is some(seat) {
+    if seat == 1 {
+      state.pass(1)
+      continue
+    }
+
+    (advice, reply) = follow_hint(edit state, 0)
+    expect reply.starts_with("ann ")
+    hints.push(advice)
+  }
+
+  hints
+}
+
+test "a hint gives a command, and says why" {
+  var state = Game.new(["ann", "bob"], 1)
+  expect type_line(edit state, 1, "hint") == "it isn't your turn"
+  hints = play_by_hints(edit state)
+  expect hints[0] == "Hint: take up 2 left\nThat takes the gripper at d9, for the arm S H S S G."
+  expect hints.has(
+    "Hint: fit S H S S G\nThat arm reaches 6 of the prize squares, and it lasts until round 18."
+  )
+  expect hints.any(advice => advice.ends_with("\nThat takes the gold at f6, for 21 points."))
+}
+
+test "a player who follows every hint averages at least 50 points" {
+  set_time_limit(120s)
+  var total = 0
+  for seed in 1000..1200 {
+    var state = Game.new(["ann", "bob"], u64(seed))
+    _ = play_by_hints(edit state)
+    total += state.robots[0].points
+  }
+
+  expect total >= 50 * 200
+}
+
+test "hints keep a player in the game who has left it until round 8" (seed: u64) {
+  var state = Game.new(["ann", "bob"], seed)
+  while state.round < 8 { state.pass(state.turn() else panic("the game is over")) }
+  expect play_by_hints(edit state)[2].ends_with("but it keeps you in the game until round 21.")
+  expect state.round >= 21
+}
+
+test "a stopgap that can't last to the end is one that reaches another gripper" {
+  var state = Game.new(["ann", "bob"], 20)
+  while state.round < 8 { state.pass(state.turn() else panic("the game is over")) }
+  expect play_by_hints(edit state)[2].starts_with("Hint: fit 4 G\n")
+  expect state.round == 24
 }

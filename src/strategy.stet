@@ -23,36 +23,63 @@ const points_per_part = 3
 
 pub type Step = fit(Arm) | collect(Square, for_arm: Arm) | win(Square) | wait
 
-// Higher is better. Staying in the game comes first, then prizes, and then less work.
-type Merit = (Int, Int, Int)
+// How good a schedule is, and how it begins.
+data Prospect { last_round: Int, value: Int, work: Int, step: Step }
 
-fn merit_of(outcome: Forecast) -> Merit {
-  (min(outcome.worn_in, game.rounds), outcome.value, -(outcome.collected + outcome.fitted))
-}
+// Higher is better. Staying in the game comes first, then prizes, and then less work.
+fn Prospect.merit(self) -> (Int, Int, Int) { (@last_round, @value, -@work) }
 
 pub fn next_step(view: View, level: Level) -> Step {
-  (_, step) = search(view, level, []) else panic("fitting nothing takes no parts")
-  step
+  search(view, level, [])?.step else panic("fitting nothing takes no parts")
 }
 
 // Returns the best of this schedule and those that add fittings to it, unless it can't be kept to.
 // allow(deep-input): it goes one level deeper for each fitting, and there are at most three.
-fn search(view: View, level: Level, schedule: [Fitting]) -> (Merit, Step)? {
+fn search(view: View, level: Level, schedule: [Fitting]) -> Prospect? {
   outcome = try Forecast.of(view, schedule)
-  var best = (merit_of(outcome), first_step(outcome, schedule))
-  for next in designs_to_try(view, level, outcome) {
-    ready = view.round + outcome.collected + lacking(next, outcome).sum()
-    soonest = if schedule.last() is some(earlier) { max(ready, earlier.round + 1) } else { ready }
-    latest = min(outcome.worn_in, game.rounds)
-    for round in soonest..=latest {
-      is_timely = round == soonest or forecast.begins_shift(round)
-      if not (round == latest or (level.times_fittings and is_timely)) { continue }
-      found = search(view, level, schedule + [Fitting { design: next, round }]) else continue
-      if found.0 > best.0 { best = found }
+  var best = Prospect {
+    last_round: min(outcome.worn_in, game.rounds),
+    value: outcome.value,
+    work: outcome.collected + outcome.fitted,
+    step: first_step(outcome, schedule),
+  }
+
+  if schedule.size < max_fittings and best.last_round < game.rounds {
+    for at in rank(design.stopgaps, view, level, outcome) {
+      try_fitting(edit best, view, level, schedule, outcome, design.stopgaps[at])
+      if best.last_round == game.rounds { break }
+    }
+  }
+
+  if schedule.size >= max_prize_arms { return best }
+  for family in design.prize_families {
+    for at in rank(family, view, level, outcome).first_items(designs_per_family) {
+      try_fitting(edit best, view, level, schedule, outcome, family[at])
     }
   }
 
   best
+}
+
+// Tries adding `next` to the schedule: as soon as it could be ready, as a shift begins, and on the
+// last turn of the arm before it.
+fn try_fitting(
+  edit best: Prospect,
+  view: View,
+  level: Level,
+  schedule: [Fitting],
+  outcome: Forecast,
+  next: Design,
+) {
+  ready = view.round + outcome.collected + lacking(next, outcome).sum()
+  soonest = if schedule.last() is some(earlier) { max(ready, earlier.round + 1) } else { ready }
+  latest = min(outcome.worn_in, game.rounds)
+  for round in soonest..=latest {
+    is_timely = round == soonest or forecast.begins_shift(round)
+    if not (round == latest or (level.times_fittings and is_timely)) { continue }
+    found = search(view, level, schedule + [Fitting { design: next, round }]) else continue
+    if found.merit() > best.merit() { best = found }
+  }
 }
 
 fn first_step(outcome: Forecast, schedule: [Fitting]) -> Step {
@@ -62,24 +89,6 @@ fn first_step(outcome: Forecast, schedule: [Fitting]) -> Step {
     :win(square) => :win(square)
     :wait => :wait
   }
-}
-
-fn designs_to_try(view: View, level: Level, after: Forecast) -> List<read Design> {
-  var designs = List<read Design>()
-  if after.fitted < max_fittings and after.worn_in < game.rounds {
-    for at in rank(design.stopgaps, view, level, after).first_items(1) {
-      designs.push(design.stopgaps[at])
-    }
-  }
-
-  if after.fitted >= max_prize_arms { return designs }
-  for family in design.prize_families {
-    for at in rank(family, view, level, after).first_items(designs_per_family) {
-      designs.push(family[at])
-    }
-  }
-
-  designs
 }
 
 // Returns the positions of the designs whose parts can still be had, the most promising first.
