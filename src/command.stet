@@ -2,6 +2,7 @@
 import ./arm { Part }
 import ./grid { Direction, Square }
 import ./pose { Setting }
+import ./strategy { Level }
 
 const max_name_size = 12
 pub const name_rule = "a name is 1 to 12 letters or digits"
@@ -13,6 +14,7 @@ pub type Command =
   | benches
   | join(bench: Text)
   | leave
+  | add(Level)
   | start
   | ask(Question)
   | make(Move)
@@ -34,6 +36,7 @@ pub const help = """
   rules            explains the game
   benches          lists the benches
   join NAME        joins a bench, or sets up a new one
+  add easy         seats a computer player, and add hard seats a stronger one
   start            starts a game for the 2 to 4 players at your bench
   look             draws the bench
   reach            lists what you can take, with joint settings for each
@@ -62,6 +65,8 @@ pub fn parse(line: Str) -> Command fails Refused {
     ["join", name] if is_name(name) => :join(name)
     ["join", ..] => fail Refused { reason: "type join NAME, where {name_rule}" }
     ["leave"] => :leave
+    ["add", word] if Level.from_name(word) is some(level) => :add(level)
+    ["add", ..] => fail Refused { reason: "type add easy or add hard" }
     ["start"] => :start
     ["look"] => :ask(:look)
     ["reach"] => :ask(:reach)

@@ -29,7 +29,7 @@ fn main() {
       port => Console.line("listening on {address.line_with_port(port)}"),
       connection => talk.handle_connection(edit connection),
       talk.send_goodbye,
-      background: workshop.keep_time,
+      background: workshop.keep_games_going,
     )
     if not has_listened { tasks.quit(1) }
   }

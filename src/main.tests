@@ -161,7 +161,7 @@ test "a game goes on without a player who quits, and their name doesn't get the 
     expect send("ann", "join oak\n") == "No: that bench is in the middle of a game.\n"
     _ = send("bob", "leave\n")
     expect send("ann", "join oak\n")
-      == "ann joins bench oak. Here now: ann.\nWait for another player.\n"
+      == "ann joins bench oak. Here now: ann.\nWait for another player, or type add easy or add hard.\n"
   })
 }
 
@@ -786,5 +786,78 @@ test "a hint is for the mover alone, changes nothing, and buys no time" with sce
     } else {
       expect send("ann", "{advice.lines()[0].trim_prefix("Hint: ")}\n").starts_with("ann sets ")
     }
+  })
+}
+
+const ann_to_move = "Your turn, ann: take, plan, fit or pass.\n"
+
+test "someone who's alone can play the computer, which plays on and then goes first"
+    with scenarios {
+  with_server(() => {
+    gather("oak", ["ann"])
+    expect send("ann", "add hard\n")
+      == "hard-1 joins bench oak. Here now: ann, hard-1.\nType start when you're ready.\n"
+    opening = send("ann", "start\n")
+    expect opening.contains("\nA ann: ") and opening.contains("\nC hard-1: ")
+    expect opening.count("If you're cut off") == 1
+    heard = send("ann", "pass\n")
+    expect heard.starts_with("ann passes.\nIt's hard-1's turn.\nhard-1 sets ")
+    expect heard.contains("Round 2 of 24") and heard.ends_with(ann_to_move)
+
+    for _ in 2..=9 { expect send("ann", "pass\n").ends_with(ann_to_move) }
+    rest = send("ann", "pass\n")
+    expect rest.starts_with("ann passes.\nann's arm has worn out.\n")
+    expect rest.contains("hard-1 fits a new arm") and rest.contains("Shift 3 begins.")
+    expect rest.ends_with(", ann 0. hard-1 wins! Type start to play again.\n")
+
+    rematch = send("ann", "start\n")
+    expect rematch.contains("\nA hard-1: ")
+      and rematch.contains("It's hard-1's turn.\nhard-1 sets ")
+    expect rematch.ends_with(ann_to_move)
+  })
+}
+
+// Starts a game for ann and hard-1, and returns her key.
+fn begin_practice() -> Text {
+  gather("oak", ["ann"])
+  key_in(send("ann", "add hard\nstart\n"), "ann")
+}
+
+test "nobody can sign in as a computer player" with scenarios {
+  with_server(() => {
+    ann_key = begin_practice()
+    expect send("new", "hard-1\n")
+      == "{welcome}No: a name is 1 to 12 letters or digits. Try another.\n"
+    expect send("new", "hard-1 {ann_key}\n") == mismatch
+  })
+}
+
+test "a game with the computer waits for a person who's away, until their second timeout"
+    with scenarios {
+  with_server(() => {
+    ann_key = begin_practice()
+    close("ann")
+    wait(181s)
+    enter("cy")
+    expect send("cy", "benches\n") == "oak: ann, hard-1 (playing)\n"
+    if each(false, true) {
+      seen = send("ann", "ann {ann_key}\n")
+      expect seen.contains("Round 2 of 24") and seen.ends_with(ann_to_move)
+    } else {
+      wait(181s)
+      expect send("cy", "benches\n").starts_with("There are no benches yet.")
+    }
+  })
+}
+
+test "a bench goes as soon as its last person leaves, whoever is to move" with scenarios {
+  with_server(() => {
+    _ = begin_practice()
+    lines = each("leave\njoin oak\n", "pass\nleave\njoin oak\n")
+    heard = simulate(only: [], () => send("ann", lines))
+    expect heard.ends_with(
+      "Here now: ann.\nWait for another player, or type add easy or add hard.\n"
+    )
+    expect send("ann", "benches\n") == "oak: ann\n"
   })
 }

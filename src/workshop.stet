@@ -1,13 +1,15 @@
 // The state that all connections share. A change runs on a draft, so if it fails or panics, the
 // state stays as it was and the other connections carry on.
 import rate_limit { Window }
-import shared_state { SharedState, Table, Tx, Visitor }
+import shared_state { KeyQueue, SharedState, Table, Tx, Visitor }
 import tasks
 import ./command { Command, Move, Refused }
+import ./computer { Choice }
 import ./drawing
 import ./game { Game }
 import ./key { Key }
 import ./referee
+import ./strategy { Level }
 
 // A player who falls further behind than this is disconnected.
 const max_outbox_size = 64 << 10
@@ -18,6 +20,10 @@ const arrival_limit = rate_limit.WindowLimit { n: 10, per: 10s }
 const max_timeouts_away = 2
 const max_benches_listed = 50
 const output_added = tasks.Notify.new()
+const computer_called = tasks.Notify.new()
+
+// Connections wait while these are made, and each takes up to about a millisecond.
+const computer_moves_per_batch = 50
 
 pub shared port Shared = SharedState<Workshop>
 
@@ -42,21 +48,33 @@ type Player {
   returns: Window = Window.new(),
 }
 
-// A bench lasts as long as somebody is at it. Its players are in the order of their seats.
+// It belongs to its bench and is never a Player, so no name or key can get control of it. Its name
+// has a hyphen, which a person's can't.
+type Computer { name: Text, level: Level }
+
+// A bench lasts as long as a person is at it. Its players are in the order of their seats.
 // Nobody joins during a game, so each of them has the robot of the same name.
 type Bench {
   players: List<Text> = [],
+  computers: List<Computer> = [],  // the players that aren't people, in the order they were added
   game: Game? = none,
-  turn_ends: MonotonicTime? = none,
+  turn_ends: MonotonicTime? = none,  // Only a person's turn has an end.
   last_game_ended: MonotonicTime = MonotonicTime.distant_past(),
   joins: Window = Window.new(),
 }
+
+fn Bench.level_of(self, name: Str) -> Level? {
+  @computers.first_where(each => each.name == name)?.level
+}
+
+fn Bench.people(self) -> List<Text> { @players.filter(name => @level_of(name) is none) }
 
 pub type Workshop {
   turn_time: Duration,
   players: Table<Text, Player> = Table(),
   benches: Table<Text, Bench> = Table(),
   outboxes: Table<SessionId, Outbox> = Table(),
+  computer_turns: KeyQueue<Text> = KeyQueue(),  // the benches where a computer player is to move
   next_session: SessionId = 0,
 }
   // Nothing but entering a name or giving a key puts a connection in control of a player.
@@ -72,6 +90,7 @@ fn Workshop.visit_tables(edit self, edit visitor: Visitor) {
   @players.visit(edit visitor)
   @benches.visit(edit visitor)
   @outboxes.visit(edit visitor)
+  @computer_turns.visit(edit visitor)
 }
 
 pub fn new(turn_time: Duration) -> SharedState<Workshop> {
@@ -197,6 +216,7 @@ pub fn Workshop.run(edit self, edit tx: Tx, session: Session, asked: Command) fa
     :benches => @tell(edit tx, name, @list_benches())
     :join(bench_name) => @join(edit tx, name, bench_name)
     :leave => @leave(edit tx, name, @bench_of(name))
+    :add(level) => @add_computer(edit tx, @bench_of(name), level)
     :start => @start(edit tx, @bench_of(name))
     :ask(question) => {
       state = @benches.at(@bench_of(name)).game else fail no_game()
@@ -236,22 +256,40 @@ fn Workshop.join(edit self, edit tx: Tx, name: Str, bench_name: Str) fails Refus
     fail Refused { reason: "you're at bench {present}. Type leave first" }
   }
 
-  edit bench = @benches.get_or_insert(bench_name, Bench {})
-  if bench.game is not none {
+  @benches.get_or_insert(bench_name, Bench {}).check_between_games()
+  @players.at_to_edit(name).bench = bench_name
+  @seat(edit tx, name, bench_name)
+}
+
+fn Bench.check_between_games(self) fails Refused {
+  if @game is not none {
     fail Refused { reason: "that bench is in the middle of a game" }
   }
+}
 
+fn Workshop.add_computer(edit self, edit tx: Tx, bench_name: Str, level: Level) fails Refused {
+  edit bench = @benches.at_to_edit(bench_name)
+  bench.check_between_games()
+  var number = 1
+  while bench.players.has("{level.name}-{number}") { number += 1 }
+  name = "{level.name}-{number}"
+  bench.computers.push(Computer { name, level })
+  @seat(edit tx, name, bench_name)
+}
+
+// Gives the last seat to a person or a computer player.
+fn Workshop.seat(edit self, edit tx: Tx, name: Str, bench_name: Str) fails Refused {
+  edit bench = @benches.at_to_edit(bench_name)
   if bench.players.size >= game.max_robots { fail Refused { reason: "that bench is full" } }
   count_arrival(edit bench.joins)
   bench.players.push(name)
   next = if bench.players.size < game.min_robots {
-    "Wait for another player."
+    "Wait for another player, or type add easy or add hard."
   } else {
     "Type start when you're ready."
   }
 
   news = "{name} joins bench {bench_name}. Here now: {bench.players.join(", ")}.\n{next}"
-  @players.at_to_edit(name).bench = bench_name
   @announce(edit tx, bench_name, news)
 }
 
@@ -273,20 +311,23 @@ fn Workshop.leave(edit self, edit tx: Tx, name: Str, bench_name: Str) {
   if seat == mover {
     if state.shift() != shift { @announce(edit tx, bench_name, referee.new_shift(state)) }
     @call_next_turn(edit tx, bench_name)
-  } else if was_arm_out {
+  } else if was_arm_out and @players.has(state.robots[mover].name) {
     // The mover's list was made with that arm in the way. Their clock runs on.
     @tell(edit tx, state.robots[mover].name, referee.briefing(state, mover))
   }
 }
 
-// Takes a player from the bench, which goes too if they were its last. The game is left alone.
+// Takes a person from the bench, which goes too if they were its last. The game is left alone.
 fn Workshop.unseat(edit self, edit tx: Tx, name: Str, bench_name: Str) {
   @announce(edit tx, bench_name, "{name} leaves bench {bench_name}.")
   presence = @players.at(name).presence
   if presence is :away(_) { @players.remove(name) } else { @players.put(name, Player { presence }) }
   edit bench = @benches.at_to_edit(bench_name)
   bench.players.retain(player => player != name)
-  if bench.players.is_empty() { @benches.remove(bench_name) }
+  if bench.people().is_empty() {
+    @benches.remove(bench_name)
+    @computer_turns.remove(bench_name)
+  }
 }
 
 fn Workshop.start(edit self, edit tx: Tx, bench_name: Str) fails Refused {
@@ -299,12 +340,13 @@ fn Workshop.start(edit self, edit tx: Tx, bench_name: Str) fails Refused {
   state = Game.new(bench.players, Random.bytes(8).load_le64(0))
   picture = drawing.whole(state)
   bench.game = state
-  players = copy bench.players
+  first = copy bench.players[0]
+  people = bench.people()
   @announce(edit tx, bench_name, "The game begins. You have {@turn_time} for each turn.")
 
   // The first player is about to see it anyway.
-  for player in players[1..] { @tell(edit tx, player, picture) }
-  for player in players { @give_key(edit tx, player) }
+  for player in people.filter(name => name != first) { @tell(edit tx, player, picture) }
+  for player in people { @give_key(edit tx, player) }
   @call_next_turn(edit tx, bench_name)
 }
 
@@ -339,9 +381,16 @@ fn Workshop.make_move(edit self, edit tx: Tx, name: Str, move: Move) fails Refus
 fn Workshop.call_next_turn(edit self, edit tx: Tx, bench_name: Str) {
   bench = copy @benches.at(bench_name)
   state = bench.game else panic("there's no game")
-  if state.turn() is none { return @end_game(edit tx, bench_name, state) }
-  @benches.at_to_edit(bench_name).turn_ends = Clock.monotonic() + @turn_time
-  for player in bench.players { @tell(edit tx, player, turn_notice(state, player)) }
+  seat = state.turn() else return @end_game(edit tx, bench_name, state)
+  if bench.level_of(state.robots[seat].name) is none {
+    @benches.at_to_edit(bench_name).turn_ends = Clock.monotonic() + @turn_time
+  } else {
+    @benches.at_to_edit(bench_name).turn_ends = none
+    @computer_turns.push_back(bench_name)
+    tx.wake_all(computer_called)
+  }
+
+  for player in bench.people() { @tell(edit tx, player, turn_notice(state, player)) }
 }
 
 // What this player is sent as the present turn begins.
@@ -360,18 +409,76 @@ fn Workshop.end_game(edit self, edit tx: Tx, bench_name: Str, state: Game) {
   players = bench.players[next..] + bench.players[..next]
   @benches.put(bench_name, Bench {
     players,
+    computers: bench.computers,
     last_game_ended: Clock.monotonic(),
     joins: bench.joins,
   })
 
-  for player in bench.players {
+  for player in bench.people() {
     @players.at_to_edit(player).key = none
     if @players.at(player).presence is :away(_) { @unseat(edit tx, player, bench_name) }
   }
 }
 
+// Makes the moves that nobody types.
+pub fn keep_games_going() {
+  _ = tasks.all(keep_time, () => move_computers(computer.choose))
+}
+
+// Each bench gets one move at a time, so that a game that only computer players are left in holds
+// up no other.
+fn move_computers(choose: pure fn(Game, Size, Level) -> Choice) {
+  while computer_called.wait_until(
+    forever,
+    () => shared_state.read(Shared, shop => not shop.computer_turns.is_empty()),
+  ) {
+    waiting = shared_state.read(Shared, shop => shop.computer_turns.keys())
+    for batch in waiting.chunks(computer_moves_per_batch) {
+      for bench_name in batch {
+        // No clock would end this turn, so a bug in choosing has to cost just the move.
+        if not try_computer_move(bench_name, choose) {
+          _ = try_computer_move(bench_name, (_, _, _) => :pass)
+        }
+      }
+
+      if tasks.sleep(0s) is not :woke { return }
+    }
+  }
+}
+
+fn try_computer_move(bench_name: Str, choose: pure fn(Game, Size, Level) -> Choice) -> Bool {
+  tasks.isolated(() => {
+    shared_state.change(Shared, (shop, tx) => shop.move_computer(edit tx, bench_name, choose))
+  }) catch why {
+    Log.line("a computer player couldn't move at bench {bench_name}: {why}")
+    return false
+  }
+
+  true
+}
+
+fn Workshop.move_computer(
+  edit self,
+  edit tx: Tx,
+  bench_name: Str,
+  choose: pure fn(Game, Size, Level) -> Choice,
+) {
+  // The last person may have left since the bench was found.
+  if not @computer_turns.has(bench_name) { return }
+  bench = copy @benches.at(bench_name)
+  edit state = @benches.at_to_edit(bench_name).game else panic("only a game has turns")
+  seat = state.turn() else panic("a game that's over is cleared away")
+  level = bench.level_of(state.robots[seat].name) else panic("it's a person's turn")
+  move = choose(state, seat, level).move()
+  news = referee.make(edit state, seat, move) catch _ { panic("a computer player's move is fair") }
+  @announce(edit tx, bench_name, news)
+  if move is :fit(_) { return }
+  @computer_turns.remove(bench_name)
+  @call_next_turn(edit tx, bench_name)
+}
+
 // Passes for each player who has run out of time, so that nobody can hold up a game.
-pub fn keep_time() {
+fn keep_time() {
   while tasks.sleep(1s) is :woke {
     now = Clock.monotonic()
     late =
@@ -410,7 +517,7 @@ fn Workshop.pass_if_late(edit self, edit tx: Tx, bench_name: Str, now: Monotonic
 }
 
 fn Workshop.announce(edit self, edit tx: Tx, bench_name: Str, news: Str) {
-  for player in copy @benches.at(bench_name).players { @tell(edit tx, player, news) }
+  for player in @benches.at(bench_name).people() { @tell(edit tx, player, news) }
 }
 
 // Until this time, a player's silence isn't held against them. They're sent news when it changes.

@@ -1,5 +1,6 @@
 // These call the workshop directly, for exact moments and sizes that are hard to hit over a socket.
 import random
+import sim
 import ./model
 
 fn session_of(name: Str) -> Session {
@@ -422,4 +423,28 @@ test "through any drops and returns, the seats, the game and its clock agree wit
     Shared,
     shop => shop.players.size() + shop.benches.size() + shop.outboxes.size(),
   ) == 0
+}
+
+test "a computer player that panics as it chooses passes, and the game goes on"
+    with Shared = new(3m) {
+  sim.allow_panics(1)
+  gather(["ann"])
+  for line in ["add hard", "start", "pass"] { run_line("ann", line) }
+  _ = heard_by("ann")
+  _ = tasks.within(1s, () => move_computers((_, _, _) => panic("a bug")))
+  heard = heard_by("ann")
+  expect heard.starts_with("hard-1 passes.\n") and heard.contains("Your turn, ann")
+}
+
+test "nobody can move for a computer player, and its time never runs out" with Shared = new(3m) {
+  gather(["ann"])
+  for line in ["add easy", "start", "pass"] { run_line("ann", line) }
+  _ = heard_by("ann")
+  for line in ["pass", "hint", "take up 1 left", "fit 1 g"] {
+    expect refusal_of("ann", line) == Refused { reason: "it isn't your turn" }
+  }
+
+  later = Clock.monotonic() + 1h
+  shared_state.change(Shared, (shop, tx) => shop.pass_if_late(edit tx, "oak", later))
+  expect heard_by("ann") == ""
 }
