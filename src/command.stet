@@ -15,6 +15,7 @@ pub type Command =
   | join(bench: Text)
   | leave
   | add(Level)
+  | remove(name: Text)
   | start
   | ask(Question)
   | make(Move)
@@ -37,6 +38,7 @@ pub const help = """
   benches          lists the benches
   join NAME        joins a bench, or sets up a new one
   add easy         seats a computer player, and add hard seats a stronger one
+  remove easy-1    sends that computer player away
   start            starts a game for the 2 to 4 players at your bench
   look             draws the bench
   reach            lists what you can take, with joint settings for each
@@ -67,6 +69,8 @@ pub fn parse(line: Str) -> Command fails Refused {
     ["leave"] => :leave
     ["add", word] if Level.from_name(word) is some(level) => :add(level)
     ["add", ..] => fail Refused { reason: "type add easy or add hard" }
+    ["remove", name] => :remove(name)
+    ["remove", ..] => fail Refused { reason: "type remove and a computer player's name" }
     ["start"] => :start
     ["look"] => :ask(:look)
     ["reach"] => :ask(:reach)

@@ -2,6 +2,9 @@ expect parse("  Join   Oak2 ") == :join("oak2")
 expect parse("join") fails Refused { .. }
 expect parse("join two words") fails Refused { .. }
 expect parse("join bell\u{7}") fails Refused { .. }
+expect parse("ADD Hard") == :add(:hard)
+expect parse("remove Hard-1") == :remove("hard-1")
+expect parse("remove") fails Refused { .. }
 expect parse("quit now") fails Refused { .. }
 expect parse("reach C10") == :ask(:ways_to(Square { column: 2, row: 9 }))
 expect parse("reach z9") fails Refused { reason: "the squares run from a1 to k11" }
@@ -16,6 +19,6 @@ expect parse("fit") fails Refused { .. }
 expect parse("fit 5 g") fails Refused { .. }
 
 test "no line makes the reader panic" (verb: u8, rest: Text) {
-  verbs = ["", "join ", "reach ", "take ", "take up ", "plan ", "fit "]
+  verbs = ["", "join ", "reach ", "take ", "take up ", "plan ", "fit ", "add ", "remove "]
   _ = parse("{verbs[verb % verbs.size]}{rest}") catch _ { return }
 }

@@ -341,6 +341,9 @@ test "the rules and the help fit an ordinary terminal" with scenarios {
     (line, sample) = each(
       ("rules", "An arm lasts 14 turns"),
       ("help", "take left 3 up"),
+      ("help", "add hard"),
+      ("help", "remove easy-1"),
+      ("help", "hint"),
       ("help", "give your name and that key"),
     )
     page = send("ann", "{line}\n")
@@ -859,5 +862,99 @@ test "a bench goes as soon as its last person leaves, whoever is to move" with s
       "Here now: ann.\nWait for another player, or type add easy or add hard.\n"
     )
     expect send("ann", "benches\n") == "oak: ann\n"
+  })
+}
+
+test "computer players are numbered at each bench, and the newest makes room for a person"
+    with scenarios {
+  with_server(() => {
+    gather("oak", ["ann"])
+    gather("elm", ["cy"])
+    _ = send("ann", "add easy\nadd hard\nADD EASY\n")
+    expect send("cy", "add hard\n").starts_with("hard-1 joins bench elm.")
+    expect send("ann", "benches\n") == "elm: cy, hard-1\noak: ann, easy-1, hard-1, easy-2\n"
+    expect send("ann", "add hard\n") == "No: that bench is full.\n"
+    expect send("cy", "remove hard-1\n") == "hard-1 leaves bench elm.\n"
+    expect send("ann", "remove easy-1\n") == "easy-1 leaves bench oak.\n"
+    expect send("ann", "add easy\n").contains("Here now: ann, hard-1, easy-2, easy-1.")
+    gather("oak", ["bob"])
+    expect receive("ann") == """
+      easy-1 leaves bench oak.
+      bob joins bench oak. Here now: ann, hard-1, easy-2, bob.
+      Type start when you're ready.
+
+      """
+  })
+}
+
+test "the newest computer player makes room even when a game has moved its seat" with scenarios {
+  with_server(() => {
+    gather("oak", ["ann"])
+    _ = send("ann", "add easy\n".repeat(3))
+    for _ in 0..2 {
+      _ = send("ann", "start\n")
+      for _ in 0..10 { _ = send("ann", "pass\n") }
+    }
+
+    expect send("ann", "benches\n") == "oak: easy-2, easy-3, ann, easy-1\n"
+    gather("oak", ["bob"])
+    expect receive("ann").starts_with("easy-3 leaves bench oak.\n")
+  })
+}
+
+test "of the people who join a bench of computer players at once, three get in" with scenarios {
+  with_server(() => {
+    gather("oak", ["ann"])
+    _ = send("ann", "add hard\n".repeat(3))
+    replies = simulate(only: [], () => tasks.map_index(5, i => send("p{i}", "p{i}\njoin oak\n")))
+    expect replies.count(reply => reply.ends_with("No: that bench is full.\n")) == 2
+    heard = receive("ann")
+    expect heard.count("leaves bench") == 3 and heard.count("joins bench") == 3
+  })
+}
+
+test "add and remove say why they're refused" with scenarios {
+  with_server(() => {
+    enter("ann")
+    both = "add easy\nremove hard-1\n"
+    expect send("ann", both) == "No: you aren't at a bench. Type join NAME.\n".repeat(2)
+    _ = send("ann", "join oak\nadd hard\n")
+    expect send("ann", "add\nadd medium\n") == "No: type add easy or add hard.\n".repeat(2)
+    expect send("ann", "remove ann\nremove hard-2\n")
+      == "No: there's no computer player of that name here.\n".repeat(2)
+
+    _ = send("ann", "add hard\nadd hard\nstart\n")
+    playing = "No: that bench is in the middle of a game.\n"
+    expect send("ann", both) == playing.repeat(2)
+    enter("bob")
+    expect send("bob", "join oak\n") == playing and receive("ann") == ""
+  })
+}
+
+test "an add counts as a join, and a join that's refused removes nobody" with scenarios {
+  with_server(() => {
+    gather("oak", ["ann"])
+    lines = "add easy\nremove easy-1\n".repeat(6) + "add hard\n".repeat(3)
+    expect not send("ann", lines).contains("No:")
+    enter("bob")
+    expect send("bob", "join oak\n") == too_many
+    expect send("ann", "benches\n") == "oak: ann, hard-1, hard-2, hard-3\n"
+    expect send("ann", "remove hard-2\nadd easy\n") == "hard-2 leaves bench oak.\n{too_many}"
+    wait(10s)
+    expect send("ann", "add easy\n").starts_with("easy-1 joins bench oak.")
+  })
+}
+
+test "a person can leave on a computer player's turn, and the others play on" with scenarios {
+  with_server(() => {
+    gather("oak", ["bob"])
+    _ = send("bob", "add hard\n")
+    gather("oak", ["ann"])
+    square = listed_squares(send("bob", "start\n"))[0]
+    _ = receive("ann")
+    _ = simulate(only: [], () => send("bob", "take {square}\nleave\n"))
+    heard = receive("ann")
+    expect heard.contains("bob leaves bench oak.\n") and heard.count("hard-1 sets ") == 1
+    expect heard.ends_with(ann_to_move)
   })
 }

@@ -217,6 +217,7 @@ pub fn Workshop.run(edit self, edit tx: Tx, session: Session, asked: Command) fa
     :join(bench_name) => @join(edit tx, name, bench_name)
     :leave => @leave(edit tx, name, @bench_of(name))
     :add(level) => @add_computer(edit tx, @bench_of(name), level)
+    :remove(leaver) => @remove_computer(edit tx, leaver, @bench_of(name))
     :start => @start(edit tx, @bench_of(name))
     :ask(question) => {
       state = @benches.at(@bench_of(name)).game else fail no_game()
@@ -256,7 +257,14 @@ fn Workshop.join(edit self, edit tx: Tx, name: Str, bench_name: Str) fails Refus
     fail Refused { reason: "you're at bench {present}. Type leave first" }
   }
 
-  @benches.get_or_insert(bench_name, Bench {}).check_between_games()
+  edit bench = @benches.get_or_insert(bench_name, Bench {})
+  bench.check_between_games()
+
+  // If the join is then refused, this is dropped with the rest of the draft.
+  if bench.players.size == game.max_robots and copy bench.computers.last() is some(newest) {
+    @remove_computer(edit tx, newest.name, bench_name)
+  }
+
   @players.at_to_edit(name).bench = bench_name
   @seat(edit tx, name, bench_name)
 }
@@ -275,6 +283,18 @@ fn Workshop.add_computer(edit self, edit tx: Tx, bench_name: Str, level: Level) 
   name = "{level.name}-{number}"
   bench.computers.push(Computer { name, level })
   @seat(edit tx, name, bench_name)
+}
+
+fn Workshop.remove_computer(edit self, edit tx: Tx, name: Str, bench_name: Str) fails Refused {
+  edit bench = @benches.at_to_edit(bench_name)
+  bench.check_between_games()
+  if bench.level_of(name) is none {
+    fail Refused { reason: "there's no computer player of that name here" }
+  }
+
+  bench.players.retain(player => player != name)
+  bench.computers.retain(each => each.name != name)
+  @announce(edit tx, bench_name, "{name} leaves bench {bench_name}.")
 }
 
 // Gives the last seat to a person or a computer player.

@@ -203,8 +203,20 @@ fn return_with(name: Str, given: Str) -> Session {
   shared_state.change(Shared, (shop, tx) => shop.come_back(edit tx, name, given))
 }
 
+fn is_computer_called() -> Bool {
+  shared_state.read(Shared, shop => shop.computer_turns.has("oak"))
+}
+
+fn let_computer_move() {
+  shared_state.change(Shared, (shop, tx) => shop.move_computer(edit tx, "oak", computer.choose))
+}
+
+fn let_computers_move() {
+  while is_computer_called() { let_computer_move() }
+}
+
 type Stranger = eve | mal
-type Prank = join | leave | reconnect | use_key | start | pass | look
+type Prank = join | leave | reconnect | use_key | start | pass | look | add | remove
 type Pranks = List<(Stranger, Prank)> where it.size <= 12
 
 // No time passes here, so this is all that a player has to read to keep up with any flood.
@@ -225,9 +237,12 @@ test "whatever strangers do over and over, a player is sent only a few KB at onc
           _ = return_with(name, own) catch _ { continue }
         }
         :join => run_line(name, "join oak") catch _ {}
+        :add => run_line(name, "add easy") catch _ {}
+        :remove => run_line(name, "remove easy-1") catch _ {}
         :leave | :start | :pass | :look => run_line(name, prank.name) catch _ {}
       }
 
+      let_computers_move()
       _ = heard_by(name)
     }
   }
@@ -447,4 +462,39 @@ test "nobody can move for a computer player, and its time never runs out" with S
   later = Clock.monotonic() + 1h
   shared_state.change(Shared, (shop, tx) => shop.pass_if_late(edit tx, "oak", later))
   expect heard_by("ann") == ""
+}
+
+test "whatever people do, a game is always waiting for a clock or for the computer" (seed: u64)
+    with Shared = new(5s) {
+  set_time_limit(120s)
+  var rng = random.new(seed)
+  lines = ["join oak", "add easy", "add hard", "remove easy-1", "start", "pass", "pass", "pass"]
+  for _ in 0..400 {
+    name = ["ann", "bob"][rng.below(2)]
+    match shared_state.read(Shared, shop => shop.players.get(name)?.presence) {
+      none => connect(name)
+      some(:away(_)) => if rng.below(10) == 0 {
+        _ = return_with(name, key_of(name) else panic("the key is gone"))
+      }
+      some(:connected(_)) => {
+        _ = heard_by(name)
+        match rng.below(60) {
+          0 => disconnect(name)
+          1 => _ = refusal_of(name, "leave")
+          else => _ = refusal_of(name, lines[rng.below(lines.size)])
+        }
+      }
+    }
+
+    _ = tasks.sleep(1s)
+    now = Clock.monotonic()
+    shared_state.change(Shared, (shop, tx) => shop.pass_if_late(edit tx, "oak", now))
+    if rng.below(2) == 0 { let_computer_move() }
+
+    bench = shared_state.read(Shared, shop => copy shop.benches.get("oak")) else Bench {}
+    expect bench.players.is_empty() or bench.players.any(player => not player.contains("-"))
+    mover = bench.game.map(state => state.robots[state.turn() else panic("the game is over")].name)
+    expect is_computer_called() == (mover?.contains("-") == true)
+    expect (bench.turn_ends is not none) == (mover?.contains("-") == false)
+  }
 }
