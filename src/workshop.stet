@@ -6,7 +6,7 @@ import tasks
 import ./command { Command, Move, Refused }
 import ./computer { Choice }
 import ./drawing
-import ./game { Game }
+import ./game { Game, Robot }
 import ./key { Key }
 import ./referee
 import ./strategy { Level }
@@ -52,13 +52,17 @@ type Player {
 // has a hyphen, which a person's can't.
 type Computer { name: Text, level: Level }
 
+// Within one turn, only a fitting or a departure changes the position, and both show in `robots`.
+data Position { round: Int, seat: Size, robots: List<Robot> }
+
 // A bench lasts as long as a person is at it. Its players are in the order of their seats.
 // Nobody joins during a game, so each of them has the robot of the same name.
 type Bench {
   players: List<Text> = [],
   computers: List<Computer> = [],  // the players that aren't people, in the order they were added
   game: Game? = none,
-  turn_ends: MonotonicTime? = none,  // Only a person's turn has an end.
+  turn_ends: MonotonicTime? = none,     // Only a person's turn has an end.
+  last_hint: (Position, Text)? = none,  // in this game
   last_game_ended: MonotonicTime = MonotonicTime.distant_past(),
   joins: Window = Window.new(),
 }
@@ -219,12 +223,28 @@ pub fn Workshop.run(edit self, edit tx: Tx, session: Session, asked: Command) fa
     :add(level) => @add_computer(edit tx, @bench_of(name), level)
     :remove(leaver) => @remove_computer(edit tx, leaver, @bench_of(name))
     :start => @start(edit tx, @bench_of(name))
+    :ask(:hint) => @give_hint(edit tx, name)
     :ask(question) => {
       state = @benches.at(@bench_of(name)).game else fail no_game()
       @tell(edit tx, name, referee.answer(state, seat_of(state, name), question))
     }
     :make(move) => @make_move(edit tx, name, move)
   }
+}
+
+// A hint is worked out once for a position, so that asking again and again holds up nobody.
+fn Workshop.give_hint(edit self, edit tx: Tx, name: Str) fails Refused {
+  edit bench = @benches.at_to_edit(@bench_of(name))
+  state = bench.game else fail no_game()
+  position = Position { round: state.round, seat: seat_of(state, name), robots: state.robots }
+  advice = if bench.last_hint is some((asked_in, known)) and asked_in == position {
+    copy known
+  } else {
+    referee.answer(state, position.seat, :hint)
+  }
+
+  bench.last_hint = (position, advice)
+  @tell(edit tx, name, advice)
 }
 
 fn Workshop.bench_of(self, name: Str) -> Text fails Refused {

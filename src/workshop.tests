@@ -156,8 +156,9 @@ fn play_some_move(robot: game.Robot, list: Str, edit rng: random.Rng) {
   run_line(robot.name, "take {entry.square.name()}")
 }
 
-test "whatever happens at a bench, the list that the mover was last sent is still right" (seed: u64)
-    with Shared = new(3m) {
+test "whatever happens at a bench, the mover's last list is still right, and no hint is stale" (
+  seed: u64,
+) with Shared = new(3m) {
   set_time_limit(120s)
   var names: List<Text> = ["ann", "bob", "cy", "dee"], screens = Map<Text, Text>()
   var rng = random.new(seed)
@@ -168,6 +169,8 @@ test "whatever happens at a bench, the list that the mover was last sent is stil
     list = last_list(screens.get(mover.name) else panic("the mover has left"))
     run_line(mover.name, "reach")
     expect list == heard_by(mover.name)
+    run_line(mover.name, "hint")
+    expect heard_by(mover.name) == "{referee.answer(state, seat_of(state, mover.name), :hint)}\n"
 
     match rng.below(16) {
       // A departure before the first fittings would only make for an emptier game.
