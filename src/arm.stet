@@ -28,6 +28,8 @@ pub type Arm { pub readonly parts: List<Part> }
   // Every arm ends in a gripper, however it was made.
   claim @parts.last() == :gripper
   claim @parts.size <= max_parts
+  // So any Arm can be fitted, by a robot that has its parts.
+  claim is_well_made(@parts)
 
 pub type Flaw = no_gripper | gripper_before_tip | no_segment | idle_hinge | too_many_parts
 

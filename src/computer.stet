@@ -22,6 +22,19 @@ pub fn Choice.move(self) -> Move {
 const best_spares: List<Part> = [:gripper, :slider, :hinge]
 
 pub fn choose(state: Game, seat: Size, level: Level) -> Choice {
+  claim terminates
+  claim is_fair(state, seat, result.move())
+
+  // It passes only when there's nothing that it could take.
+  claim if result is :pass {
+    every way: Reach {
+      robot = state.robots[seat]
+      others = game.covered_by_rivals(state.robots, seat)
+      not (reach.is_way(way, robot.arm.parts, robot.side.stand, others)
+        and state.has_something_at(way.tip))
+    }
+  }
+
   robot = state.robots[seat]
   step = strategy.next_step(View.of(state, seat), level)
   if step is :fit(next) and robot.missing(next.parts).is_empty() { return :fit(next) }
@@ -36,6 +49,17 @@ pub fn choose(state: Game, seat: Size, level: Level) -> Choice {
   // A pass would wear the arm just as much.
   spare = takes.min_by(way => rank_as_spare(state.bench.get(way.tip), robot.tray)) else return :pass
   :pick_up(spare, none)
+}
+
+// Says that the rules allow this robot this move, once it's its turn.
+pub spec fn is_fair(state: Game, seat: Size, move: Move) -> Bool {
+  match move {
+    :set_joints(settings) =>
+      state.route(seat, settings) returns path and state.has_something_at(path[path.size - 1])
+    :fit(parts) => state.robots[seat].can_build(parts)
+    :pass => true
+    :go_to(_) => false  // The computer always gives its settings.
+  }
 }
 
 // Lower is better, and a kind that the tray doesn't have comes first.

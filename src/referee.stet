@@ -86,6 +86,9 @@ pub fn make(edit state: Game, seat: Size, move: Move) -> Text fails Refused {
     }
   }
 
+  // Nor is any move refused that `computer.choose` could come up with.
+  claim if (old state).turn() == seat and computer.is_fair(old state, seat, move) { succeeds }
+
   // The move that's made is the one that was asked for.
   claim if succeeds and move is :set_joints(settings) {
     path = (old state).route(seat, settings)

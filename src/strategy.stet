@@ -36,6 +36,8 @@ pub fn next_step(view: View, level: Level) -> Step {
 // Returns the best of this schedule and those that add fittings to it, unless it can't be kept to.
 // allow(deep-input): it goes one level deeper for each fitting, and there are at most three.
 fn search(view: View, level: Level, schedule: [Fitting]) -> Prospect? {
+  decreases (max(max_fittings - schedule.size, 0), 1)
+
   outcome = try Forecast.of(view, schedule)
   var best = Prospect {
     last_round: min(outcome.worn_in, game.rounds),
@@ -71,6 +73,9 @@ fn try_fitting(
   outcome: Forecast,
   next: Design,
 ) {
+  require schedule.size < max_fittings
+  decreases (max_fittings - schedule.size, 0)
+
   ready = view.round + outcome.collected + lacking(next, outcome).sum()
   soonest = if schedule.last() is some(earlier) { max(ready, earlier.round + 1) } else { ready }
   latest = min(outcome.worn_in, game.rounds)
