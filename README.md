@@ -11,7 +11,8 @@ out, and make it good enough to get at the prizes in the middle of the bench.
 
 Each player connects with a line-by-line client, such as `nc 127.0.0.1 7000`, and types a name and
 then `join oak`, or any other name for a bench. Once two to four are there, one of them types
-`start`. A player has three minutes for a turn, which `--turn-time 90s` changes.
+`start`. Someone alone can first type `add easy` for a rival. A player has three minutes for a turn,
+which `--turn-time 90s` changes.
 
 Benches have no passwords, so anyone who can connect may take a free seat and start a game. Nothing
 is saved when the server stops.
@@ -42,11 +43,35 @@ pointing its hinge up.
 | `take left 3 up` | set your joints, from the shoulder out, and take what the arm ends on |
 | `take c9` | do the same, with the settings that were listed for c9 |
 | `reach c9` | see every way to get there, since one may block a rival better |
-| `plan 1 H 4 G` | see what an arm made of those parts from your tray would reach |
+| `plan 1 H 4 G` | see what an arm made of those parts would reach, and which you still need |
 | `fit 1 H 4 G` | fit it, and carry on with your turn |
 | `pass` | take nothing |
+| `hint` | see what the computer would do in your place, and why |
 
 `1 H 4 G` reaches a bronze. The gold takes two hinges, as in `1 H 2 3 H 1 G`.
+
+## Playing the computer
+Between games, `add easy` or `add hard` seats a computer player at your bench, and `remove hard-1`
+sends that one away. It moves at once, by the same rules as you, and knows only what `look` shows.
+It stays for rematches, but the newest gives up its seat if a person joins a full bench.
+
+`easy` builds arms that reach two bronzes, and keeps each until its last turn. `hard` looks up to
+three arms ahead, and tries fitting each early, late and as a shift begins. Each row here is 200
+games of two, going first in half of them, as src/computer.tests plays them.
+
+| Level | Against | Average points | Games won | Wore out before round 24 |
+|-|-|-:|-:|-:|
+| easy | someone who only passes | 29.9 | 200 | 0 |
+| easy | easy | 19.9 | 1 | 0 |
+| easy | hard | 25.4 | 0 | 0 |
+| hard | someone who only passes | 93.5 | 200 | 0 |
+| hard | easy | 82.1 | 200 | 0 |
+| hard | hard | 54.5 | 100 | 0 |
+
+On your turn in any game, `hint` tells you alone what `hard` would do next. The clock runs on.
+
+    Hint: take up 2 left
+    That takes the gripper at d9, for the arm S H S S G.
 
 ## If you're cut off
 When a game begins, you alone are sent a key:
@@ -84,6 +109,9 @@ src/pose.stet, which is written apart from the code that moves an arm.
 - The list behind `reach` and `plan` has each thing that the arm could take as the other arms now
   lie, and nothing else. On your turn, each entry for your present arm is accepted, by its settings
   or by its square.
+- The parts that `plan` finds missing are just those that your tray is short of, repeats included.
+- The computer's choice, for itself or for a hint, is a move that's accepted on that robot's turn.
+  It's a pass only if nothing can be taken. Choosing never goes on forever.
 
 Those proofs begin with a move that has been read and matched to a robot, and end before anything is
 put into words. These are about keeping a seat:
@@ -109,6 +137,11 @@ No proof says that the server never panics.
   are compared with a separate model of the seats.
 - That strangers can't get you disconnected: the limits on joins and returns, and how much news
   they can cause. test/abandon.stet fills the built server's memory with abandoned games.
+- How well the computer plays, and that it goes only by what's drawn. That a hint's words are those
+  of its move and are never out of date: throughout generated games, each is typed back in.
+- Seating computer players, that nobody can move for one, and that each of their turns gets played,
+  even if choosing panics. test/practice.stet times a player's answers on the built server, while
+  20 benches play the computer and 20 more ask for hints without pause.
 - Everything else around the game: matching players to robots, rematches, the turn clock, and the
   limits on a connection, including silence. test/run.stet plays 200 games at once against the
   built server.
