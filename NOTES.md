@@ -1,5 +1,11 @@
 # Notes
 
+## Questions for the owner
+- May a proper `say` be refused? The ticket sets no limit on talk, but a flood of it would get a
+  slower reader disconnected, against rule 10. So it's refused while someone else at the bench is
+  far behind, and only then. Someone who stops reading on purpose can silence their bench that way.
+  Letting just that person miss the talk would prevent it, but then not everyone hears what's said.
+
 ## Rules that must always hold
 1. I get a part or a prize only when my arm's segments end exactly on its square.
 2. No arm ever crosses another.
@@ -16,6 +22,8 @@
 12. If I type a hint's command before anything else changes, it's accepted.
 13. However often someone asks for hints or plays the computer at another bench, my commands are
     still answered within a second.
+14. Only the people at my bench hear what I say, and always under my name.
+15. Talk never changes a game or its clock.
 
 ## Other rules
 README.md and src/rules.txt give the rules of play. These are the rest.
@@ -55,8 +63,11 @@ README.md and src/rules.txt give the rules of play. These are the rest.
   rematches have moved its seat. A refused join removes nobody.
 - A computer player, or a hint, goes only by what the bench's drawing shows, so the same position
   always gets the same move. A hint is refused just when `pass` would be, and in the same words.
-- A line that isn't a whole command, such as `add medium` or `remove` alone, is refused as that,
-  even away from a bench.
+- A line that isn't a whole command, such as `add medium`, `remove` alone or `say` without a proper
+  message, is refused as that, even away from a bench.
+- Only spaces are dropped from a message's ends, so a tab anywhere after `say` gets it refused.
+- While over 32 KB is waiting for someone else at the bench, in the server or on the network, `say`
+  gets `No: bob is too far behind to hear that. Try again in a few seconds.`, and nobody hears it.
 - Names and commands ignore case. A player's or a bench's name is 1 to 12 ASCII letters or digits,
   and no two players have the same one. A direction can be given by its first letter.
 - Every refusal begins with `No:`. `benches` lists the first 50 by name, and counts the rest.
@@ -65,3 +76,4 @@ README.md and src/rules.txt give the rules of play. These are the rest.
 - A connection is closed after a line of over 256 bytes, when 64 KB of messages are waiting for it,
   or when it's been silent for an hour plus seven turns' time. Silence doesn't count during a game
   at its player's bench, and that time starts afresh when the game ends.
+  A `say` line of over 256 bytes is only refused, as a message that's too long.
