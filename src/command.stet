@@ -6,6 +6,10 @@ import ./strategy { Level }
 
 const max_name_size = 12
 pub const name_rule = "a name is 1 to 12 letters or digits"
+const message_rule = "a message is up to 200 plain letters, digits, spaces or punctuation"
+
+// Other players see a message, so it mustn't be able to begin a line or control their terminals.
+pub type Message = Text where 1 <= it.size <= 200 and it.bytes.all(byte => byte is ' '..='~')
 
 pub type Command =
   | help
@@ -17,6 +21,7 @@ pub type Command =
   | add(Level)
   | remove(name: Text)
   | start
+  | say(Message)
   | ask(Question)
   | make(Move)
 
@@ -49,6 +54,7 @@ pub const help = """
   fit S H 4 G      fits that arm, and it's still your turn
   pass             folds your arm and takes nothing
   hint             says what a hard computer player would do now, and why
+  say One more?    says that to the people at your bench
   leave            leaves your bench, and its game for good
   quit             leaves for good, and ends the connection
 
@@ -57,6 +63,7 @@ pub const help = """
   """
 
 pub fn parse(line: Str) -> Command fails Refused {
+  if after_say(line) is some(rest) { return :say(parse_message(rest)) }
   lowered = line.lower_ascii()
   words = lowered.words().list()
   match words {
@@ -84,6 +91,18 @@ pub fn parse(line: Str) -> Command fails Refused {
     ["pass"] => :make(:pass)
     else => fail Refused { reason: "that isn't a command. Type help for a list" }
   }
+}
+
+// If a line's first word is say, returns the rest as it was typed.
+fn after_say(line: Str) -> Str? {
+  verb = try line.words().first()
+  if verb.equals_no_case_ascii("say") { line.trim_start()[verb.size..] } else { none }
+}
+
+fn parse_message(typed: Str) -> Message fails Refused {
+  text = typed.trim_chars(" ")
+  if text.is_empty() { fail Refused { reason: "type say and a message" } }
+  Message.of(text) else fail Refused { reason: message_rule }
 }
 
 fn parse_square(word: Str) -> Square fails Refused {

@@ -17,8 +17,25 @@ expect parse("fit S hinge 4 G") == :make(:fit([:slider, :hinge, :rod4, :gripper]
 expect parse("plan rod2 g") == :ask(:plan([:rod2, :gripper]))
 expect parse("fit") fails Refused { .. }
 expect parse("fit 5 g") fails Refused { .. }
+expect parse("  SAY   Good  GAME!  ") == :say("Good  GAME!")
+expect parse("say say") == :say("say")
+expect parse("say  {"x".repeat(200)}  ") == :say("x".repeat(200))
+expect parse("sayonara") fails Refused { reason: "that isn't a command. Type help for a list" }
+
+test "a message may have just the characters from a space to ~, wherever they are" {
+  for code in 0..=255 {
+    char = Char(u8(code))
+    for text in ["{char}ab", "a{char}b", "ab{char}"] {
+      if 32 <= code <= 126 {
+        expect parse("say {text}") == :say(text.trim())
+      } else {
+        expect parse("say {text}") fails Refused { .. }
+      }
+    }
+  }
+}
 
 test "no line makes the reader panic" (verb: u8, rest: Text) {
-  verbs = ["", "join ", "reach ", "take ", "take up ", "plan ", "fit ", "add ", "remove "]
+  verbs = ["", "join ", "reach ", "take ", "take up ", "plan ", "fit ", "add ", "remove ", "say "]
   _ = parse("{verbs[verb % verbs.size]}{rest}") catch _ { return }
 }

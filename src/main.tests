@@ -344,6 +344,7 @@ test "the rules and the help fit an ordinary terminal" with scenarios {
       ("help", "add hard"),
       ("help", "remove easy-1"),
       ("help", "hint"),
+      ("help", "say One more?"),
       ("help", "give your name and that key"),
     )
     page = send("ann", "{line}\n")
@@ -956,5 +957,154 @@ test "a person can leave on a computer player's turn, and the others play on" wi
     heard = receive("ann")
     expect heard.contains("bob leaves bench oak.\n") and heard.count("hard-1 sets ") == 1
     expect heard.ends_with(ann_to_move)
+  })
+}
+
+// Brings ann and bob to oak and cy to elm, and leaves dee at no bench.
+fn gather_for_talk() {
+  gather("oak", ["ann", "bob"])
+  gather("elm", ["cy"])
+  enter("dee")
+}
+
+// The speaker and the hearer are each sent the message, and nothing more.
+fn say(speaker: Str, message: Str, heard_by: Str) {
+  heard = "{speaker} says: {message}\n"
+  expect send(speaker, "say {message}\n") == heard
+  expect receive(heard_by) == heard
+}
+
+test "talk is heard by just the people who are at the bench then" with scenarios {
+  with_server(() => {
+    gather_for_talk()
+    say("ann", "One more?", heard_by: "bob")
+    expect receive("cy") == "" and receive("dee") == ""
+    expect send("dee", "join oak\n")
+      == "dee joins bench oak. Here now: ann, bob, dee.\nType start when you're ready.\n"
+    _ = receive("bob")
+    say("bob", "Hello, Dee.", heard_by: "dee")
+  })
+}
+
+test "a message keeps its capitals and inner spaces, and is never a command" with scenarios {
+  with_server(() => {
+    gather_for_talk()
+    expect send("bob", "  SAY   Good  GAME!  {each("\n", "\r\n")}") == "bob says: Good  GAME!\n"
+    expect receive("ann") == "bob says: Good  GAME!\n"
+    say("ann", "quit", heard_by: "bob")
+    expect send("ann", "benches\n") == "elm: cy\noak: ann, bob\n"
+  })
+}
+
+const no_message = "No: type say and a message.\n"
+const bad_message = "No: a message is up to 200 plain letters, digits, spaces or punctuation.\n"
+
+test "a message is 1 to 200 plain characters, even away from a bench" with scenarios {
+  with_server(() => {
+    gather_for_talk()
+    for name in ["ann", "dee"] {
+      expect send(name, "say\nsay   \n") == no_message.repeat(2)
+      for message in ["x".repeat(201), "café", "a\tb", "a\u{1b}b", "a\rbob says: b"] {
+        expect send(name, "say {message}\n") == bad_message
+      }
+
+      expect write_bytes(name, concat(["say a", [0x9b], "b\n"]), 1s).bytes() == bad_message
+    }
+
+    expect receive("bob") == ""
+    say("ann", "x".repeat(200), heard_by: "bob")
+  })
+}
+
+test "someone who's at no bench can neither talk nor hear" with scenarios {
+  with_server(() => {
+    gather_for_talk()
+    expect send("dee", "say hello\n") == "No: you aren't at a bench. Type join NAME.\n"
+    _ = send("bob", "leave\n")
+    expect receive("ann") == "bob leaves bench oak.\n"
+    expect send("ann", "say bye\n") == "ann says: bye\n"
+    expect receive("bob") == ""
+  })
+}
+
+test "talk isn't a move, and the clock runs on" with scenarios {
+  with_server(() => {
+    begin(["ann", "bob"])
+    position = send("ann", "look\nhint\n")
+    wait(170s)
+    say("bob", "pass", heard_by: "ann")
+    say("ann", "pass", heard_by: "bob")
+    expect send("ann", "look\nhint\n") == position
+    wait(7s)
+    expect receive("ann") == ""
+    wait(1s)
+    expect receive("ann") == "{ann_times_out}It's bob's turn.\n"
+  })
+}
+
+test "talk isn't a join" with scenarios {
+  with_server(() => {
+    gather_for_talk()
+    for _ in 0..20 { say("ann", "Wait for dee.", heard_by: "bob") }
+    expect send("dee", "join oak\n").starts_with("dee joins bench oak.")
+  })
+}
+
+test "a player whose robot is out can still talk and hear" with scenarios {
+  with_server(() => {
+    begin(["bob", "ann"])
+    for _ in 0..8 {
+      for name in ["bob", "ann"] { _ = send(name, "pass\n") }
+    }
+
+    for name in ["ann", "bob", "ann"] { _ = send(name, "pass\n") }
+    expect receive("bob").contains("ann's arm has worn out.")
+    say("ann", "Nice block!", heard_by: "bob")
+    say("bob", "Thanks.", heard_by: "ann")
+  })
+}
+
+test "talk isn't kept for a player who's away" with scenarios {
+  with_server(() => {
+    (_, bob_key) = begin_with_keys()
+    picture = send("bob", "look\n")
+    close("bob")
+    expect receive("ann") == "bob is cut off.\n"
+    expect send("ann", "say Still there?\n") == "ann says: Still there?\n"
+    expect send("bob", "bob {bob_key}\n") == "{welcome}bob is back.\n{picture}It's ann's turn.\n"
+    expect receive("ann") == "bob is back.\n"
+    say("bob", "Sorry!", heard_by: "ann")
+  })
+}
+
+test "a computer player takes no notice of talk" with scenarios {
+  with_server(() => {
+    gather_for_talk()
+    _ = send("cy", "add hard\nstart\n")
+    picture = send("cy", "look\n")
+    expect send("cy", "say take c9\n") == "cy says: take c9\n"
+    expect receive("cy") == "" and send("cy", "look\n") == picture
+    expect send("cy", "pass\n").starts_with("cy passes.\n")
+  })
+}
+
+test "when people talk and move at once, all hear it in the same order" with scenarios {
+  with_server(() => {
+    names = ["ann", "bob", "cy"]
+    begin(names)
+    replies = simulate(only: [], () => tasks.map(names, name => {
+      send(name, if name == "ann" { "say 1\npass\nsay 2\n" } else { "say 1\nsay 2\n" })
+    }))
+
+    orders = List.filled_by(names.size, at => {
+      screen = replies[at] + receive(names[at])
+      screen.lines()
+        .filter(line => line.contains(" says: ") or line == "ann passes.")
+        .map(line => Text(line))
+    })
+
+    expect orders[0].size == 7 and orders.all(order => order == orders[0])
+    expect orders[0].filter(line => line.starts_with("ann"))
+      == ["ann says: 1", "ann passes.", "ann says: 2"]
   })
 }

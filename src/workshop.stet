@@ -3,7 +3,7 @@
 import rate_limit { Window }
 import shared_state { KeyQueue, SharedState, Table, Tx, Visitor }
 import tasks
-import ./command { Command, Move, Refused }
+import ./command { Command, Message, Move, Refused }
 import ./computer { Choice }
 import ./drawing
 import ./game { Game, Robot }
@@ -223,6 +223,7 @@ pub fn Workshop.run(edit self, edit tx: Tx, session: Session, asked: Command) fa
     :add(level) => @add_computer(edit tx, @bench_of(name), level)
     :remove(leaver) => @remove_computer(edit tx, leaver, @bench_of(name))
     :start => @start(edit tx, @bench_of(name))
+    :say(message) => @say(edit tx, name, message)
     :ask(:hint) => @give_hint(edit tx, name)
     :ask(question) => {
       state = @benches.at(@bench_of(name)).game else fail no_game()
@@ -230,6 +231,10 @@ pub fn Workshop.run(edit self, edit tx: Tx, session: Session, asked: Command) fa
     }
     :make(move) => @make_move(edit tx, name, move)
   }
+}
+
+fn Workshop.say(edit self, edit tx: Tx, name: Str, message: Message) fails Refused {
+  @announce(edit tx, @bench_of(name), "{name} says: {message}")
 }
 
 // A hint is worked out once for a position, so that asking again and again holds up nobody.
