@@ -1108,3 +1108,18 @@ test "when people talk and move at once, all hear it in the same order" with sce
       == ["ann says: 1", "ann passes.", "ann says: 2"]
   })
 }
+
+test "a flood of talk doesn't get a slow reader disconnected, and they miss nothing"
+    with scenarios {
+  with_server(() => {
+    begin(["vi", "eve"])
+    message = "x".repeat(200)
+    var answers = ""
+    for _ in 0..10 { answers.add(send("eve", "say {message}\n".repeat(100))) }
+    said = answers.count("eve says: {message}\n")
+    refused = answers.count("No: vi is too far behind to hear that. Try again in a few seconds.\n")
+    expect said > 150 and refused > 0 and said + refused == 1000
+    expect receive("vi") == "eve says: {message}\n".repeat(said)
+    say("eve", "Sorry.", heard_by: "vi")
+  })
+}

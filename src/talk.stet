@@ -6,7 +6,7 @@ import server/config
 import server/listener
 import ./command { Refused }
 import ./key
-import ./workshop { Session, Shared }
+import ./workshop { InTransit, Session, Shared }
 
 const max_line_size = 256
 
@@ -30,6 +30,8 @@ fn see_out(session: Session) {
 pub fn handle_connection(edit connection: listener.Connection) {
   guest = greet(edit connection)
   session = guest.session
+  socket = connection.socket
+  shared_state.change(Shared, (shop, _) => shop.note_socket(session, socket))
   usual_silence = connection.idle_timeout
   var last_heard = Clock.monotonic()
   loop {
@@ -54,10 +56,16 @@ pub fn handle_connection(edit connection: listener.Connection) {
 
 // A command that's refused changes nothing, since its draft of the state is dropped.
 fn answer(session: Session, line: Str) {
-  shared_state.change(
-    Shared,
-    (shop, tx) => shop.run(edit tx, session, command.parse(line)),
-  ) catch e {
+  {
+    asked = command.parse(line)
+    in_transit: InTransit = if asked is :say(_) {
+      workshop.in_transit_at_bench(session)
+    } else {
+      Map()
+    }
+
+    shared_state.change(Shared, (shop, tx) => shop.run(edit tx, session, asked, in_transit))
+  } catch e {
     shared_state.change(Shared, (shop, tx) => shop.refuse(edit tx, session, e))
   }
 }

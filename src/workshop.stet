@@ -1,5 +1,6 @@
 // The state that all connections share. A change runs on a draft, so if it fails or panics, the
 // state stays as it was and the other connections carry on.
+import net
 import rate_limit { Window }
 import shared_state { KeyQueue, SharedState, Table, Tx, Visitor }
 import tasks
@@ -13,6 +14,9 @@ import ./strategy { Level }
 
 // A player who falls further behind than this is disconnected.
 const max_outbox_size = 64 << 10
+
+// Talk is refused while more than this is waiting for a hearer, which leaves room for other news.
+const max_backlog_for_talk = 32 << 10
 
 // Each arrival is news for a whole bench, so without this a stranger could fill those outboxes.
 const arrival_limit = rate_limit.WindowLimit { n: 10, per: 10s }
@@ -35,6 +39,9 @@ type SessionId = Int
 
 // One connection, from when its player has given their name.
 pub type Session { name: Text, id: SessionId }
+
+// How many bytes have left each of these outboxes, but are still on their way.
+pub type InTransit = Map<SessionId, Int>
 
 // Only a player whose robot is working in a game can be away. `timeouts` counts their turns that
 // have timed out since they were cut off.
@@ -78,6 +85,7 @@ pub type Workshop {
   players: Table<Text, Player> = Table(),
   benches: Table<Text, Bench> = Table(),
   outboxes: Table<SessionId, Outbox> = Table(),
+  sockets: Table<SessionId, net.ConnId> = Table(),
   computer_turns: KeyQueue<Text> = KeyQueue(),  // the benches where a computer player is to move
   next_session: SessionId = 0,
 }
@@ -94,6 +102,7 @@ fn Workshop.visit_tables(edit self, edit visitor: Visitor) {
   @players.visit(edit visitor)
   @benches.visit(edit visitor)
   @outboxes.visit(edit visitor)
+  @sockets.visit(edit visitor)
   @computer_turns.visit(edit visitor)
 }
 
@@ -173,17 +182,22 @@ fn Workshop.open_session(edit self, name: Str) -> Session {
   Session { name, id }
 }
 
+pub fn Workshop.note_socket(edit self, session: Session, socket: net.ConnId) {
+  @sockets.put(session.id, socket)
+}
+
 // A connection has ended. If its player has a working robot, their seat is kept.
 pub fn Workshop.exit(edit self, edit tx: Tx, session: Session) {
   // The end of one that has been taken over is nothing to any player or bench.
   claim if (old @players).get(session.name)?.presence != :connected(session.id) {
-    identical(self, Workshop { ..old self, outboxes: @outboxes })
+    identical(self, Workshop { ..old self, outboxes: @outboxes, sockets: @sockets })
   }
 
   // Being cut off touches no game and no clock.
   claim if (old self).has_working_robot(session.name) { identical(@benches, old @benches) }
 
   @outboxes.remove(session.id)
+  @sockets.remove(session.id)
   if not @is_in_control(session) { return }
   name = session.name
   bench_name = copy @players.at(name).bench else return @players.remove(name)
@@ -202,7 +216,13 @@ spec fn Workshop.has_working_robot(self, name: Str) -> Bool {
     and every robot in state.robots { robot.name != name or robot.is_working() }
 }
 
-pub fn Workshop.run(edit self, edit tx: Tx, session: Session, asked: Command) fails Refused {
+pub fn Workshop.run(
+  edit self,
+  edit tx: Tx,
+  session: Session,
+  asked: Command,
+  in_transit: InTransit = Map(),
+) fails Refused {
   // A connection that has been taken over can do nothing.
   claim if (old @players).get(session.name)?.presence != :connected(session.id) {
     identical(self, old self)
@@ -223,7 +243,7 @@ pub fn Workshop.run(edit self, edit tx: Tx, session: Session, asked: Command) fa
     :add(level) => @add_computer(edit tx, @bench_of(name), level)
     :remove(leaver) => @remove_computer(edit tx, leaver, @bench_of(name))
     :start => @start(edit tx, @bench_of(name))
-    :say(message) => @say(edit tx, name, message)
+    :say(message) => @say(edit tx, name, message, in_transit)
     :ask(:hint) => @give_hint(edit tx, name)
     :ask(question) => {
       state = @benches.at(@bench_of(name)).game else fail no_game()
@@ -233,8 +253,36 @@ pub fn Workshop.run(edit self, edit tx: Tx, session: Session, asked: Command) fa
   }
 }
 
-fn Workshop.say(edit self, edit tx: Tx, name: Str, message: Message) fails Refused {
-  @announce(edit tx, @bench_of(name), "{name} says: {message}")
+fn Workshop.say(edit self, edit tx: Tx, name: Str, message: Message, in_transit: InTransit)
+    fails Refused {
+  bench_name = @bench_of(name)
+  for hearer in @benches.at(bench_name).people() {
+    if hearer != name and @is_far_behind(hearer, in_transit) {
+      fail Refused { reason: "{hearer} is too far behind to hear that. Try again in a few seconds" }
+    }
+  }
+
+  @announce(edit tx, bench_name, "{name} says: {message}")
+}
+
+fn Workshop.is_far_behind(self, name: Str, in_transit: InTransit) -> Bool {
+  :connected(id) = @players.at(name).presence else return false
+  @outboxes.at(id).text.size + (in_transit.get(id) else 0) > max_backlog_for_talk
+}
+
+// A socket accepts megabytes before its outbox starts to fill, and by then a slow reader's writes
+// would time out. A change can't ask the network, so this comes just before it.
+pub fn in_transit_at_bench(session: Session) -> InTransit {
+  sockets = shared_state.read(Shared, shop => shop.sockets_at_bench(session))
+  Map.of(sockets, ((id, socket)) => (id, Net.unacked_bytes(socket)))
+}
+
+fn Workshop.sockets_at_bench(self, session: Session) -> List<(SessionId, net.ConnId)> {
+  bench = @benches.at(@players.get(session.name)?.bench else return [])
+  bench.people().filter_map(name => {
+    :connected(id) = @players.at(name).presence else return none
+    (id, try @sockets.get(id))
+  })
 }
 
 // A hint is worked out once for a position, so that asking again and again holds up nobody.

@@ -439,7 +439,7 @@ test "through any drops and returns, the seats, the game and its clock agree wit
 
   expect shared_state.read(
     Shared,
-    shop => shop.players.size() + shop.benches.size() + shop.outboxes.size(),
+    shop => shop.players.size() + shop.benches.size() + shop.outboxes.size() + shop.sockets.size(),
   ) == 0
 }
 
@@ -500,4 +500,21 @@ test "whatever people do, a game is always waiting for a clock or for the comput
     expect is_computer_called() == (mover?.contains("-") == true)
     expect (bench.turn_ends is not none) == (mover?.contains("-") == false)
   }
+}
+
+test "talk is refused just while over 32 KB is waiting for someone else at the bench"
+    with Shared = new(3m) {
+  gather(["ann", "bob", "cy"])
+  for name in ["ann", "bob", "cy"] { _ = heard_by(name) }
+
+  // With its line ending, this is exactly 32 KB.
+  backlog = "x".repeat(32 * 1024 - 1)
+  shared_state.change(Shared, (shop, tx) => shop.tell(edit tx, "cy", backlog))
+  run_line("ann", "say one")
+  expect refusal_of("ann", "say two")
+    == Refused { reason: "cy is too far behind to hear that. Try again in a few seconds" }
+  run_line("cy", "say three")
+  expect heard_by("cy") == "{backlog}\nann says: one\ncy says: three\n"
+  run_line("ann", "say four")
+  expect heard_by("bob") == "ann says: one\ncy says: three\nann says: four\n"
 }

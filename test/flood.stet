@@ -1,0 +1,68 @@
+// A rival talks without pause to a player who's slow to read. Real sockets hold megabytes, and that
+// much mustn't pile up for her: her move would wait behind it, and then she'd be disconnected.
+import exec
+import net
+import settings
+import server/listener { Connection }
+
+const bursts = 500
+const messages_per_burst = 100
+
+// That's 32 KB, plus what her own system accepts for her, with room to spare.
+const max_messages_waiting = 2000
+
+fn next_line(edit connection: Connection) -> Text { connection.read_line(256).utf8_lossy() }
+
+// Sends text, and reads up to the first line that begins with `wanted`.
+fn ask(edit connection: Connection, text: Str, wanted: Str) {
+  connection.send(text)
+  while not next_line(edit connection).starts_with(wanted) {}
+}
+
+// Returns how many times the message was accepted.
+fn flood(edit eve: Connection, message: Str) -> Int {
+  var said = 0
+  for _ in 0..bursts {
+    eve.send("say {message}\n".repeat(messages_per_burst))
+    for _ in 0..messages_per_burst {
+      line = next_line(edit eve)
+      if line == "eve says: {message}" {
+        said += 1
+      } else if not line.starts_with("No: vi is too far behind") {
+        panic("eve was sent: {line}")
+      }
+    }
+  }
+
+  said
+}
+
+fn main() {
+  program = Env.get("PROGRAM") else panic("PROGRAM isn't set")
+  port = settings.port("PORT") else panic("PORT isn't set")
+  command = exec.any_program(program, ["--listen", "127.0.0.1:{port}"])
+  :started(server) = exec.start(command, exec.Start { output: :pipe, error: :inherit })
+    else panic("the server didn't start")
+  if Exec.stream(server, :output)?.next() is none { panic("the server didn't start") }
+
+  sockets = List.filled_by(2, _ => net.connect("127.0.0.1", port))
+  var vi = listener.wrap_outgoing(sockets[0].id(), 30s)
+  var eve = listener.wrap_outgoing(sockets[1].id(), 30s)
+  ask(edit vi, "vi\njoin oak\n", "Wait")
+  ask(edit eve, "eve\njoin oak\nstart\n", "It's vi's turn.")
+  ask(edit vi, "", "Your turn")
+
+  message = "x".repeat(200)
+  said = flood(edit eve, message)
+  if not (150 < said < max_messages_waiting) { panic("{said} messages were waiting for vi") }
+
+  // She can move before she has caught up, and then hears all that eve did.
+  vi.send("pass\n")
+  ask(edit eve, "", "vi passes.")
+  for _ in 0..said {
+    if next_line(edit vi) != "eve says: {message}" { panic("vi missed a message") }
+  }
+
+  if next_line(edit vi) != "vi passes." { panic("vi heard a message that was refused") }
+  if exec.stop(server, :term, 10s) is not :exited(0) { panic("the server didn't stop cleanly") }
+}
