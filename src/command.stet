@@ -6,7 +6,7 @@ import ./strategy { Level }
 
 const max_name_size = 12
 pub const name_rule = "a name is 1 to 12 letters or digits"
-const message_rule = "a message is up to 200 plain letters, digits, spaces or punctuation"
+pub const message_rule = "a message is up to 200 plain letters, digits, spaces or punctuation"
 
 // Other players see a message, so it mustn't be able to begin a line or control their terminals.
 pub type Message = Text where 1 <= it.size <= 200 and it.bytes.all(byte => byte is ' '..='~')
@@ -94,7 +94,7 @@ pub fn parse(line: Str) -> Command fails Refused {
 }
 
 // If a line's first word is say, returns the rest as it was typed.
-fn after_say(line: Str) -> Str? {
+pub fn after_say(line: Str) -> Str? {
   verb = try line.words().first()
   if verb.equals_no_case_ascii("say") { line.trim_start()[verb.size..] } else { none }
 }

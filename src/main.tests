@@ -1016,6 +1016,17 @@ test "a message is 1 to 200 plain characters, even away from a bench" with scena
   })
 }
 
+test "a message that's longer than a line is only refused, and none of it is a command"
+    with scenarios {
+  with_server(() => {
+    begin(["ann", "bob"])
+    expect send("ann", " Say {"x".repeat(each(247, 251, 252, 100_000))}") == ""
+    expect send("ann", " quit\nsay Sorry.\n") == "{bad_message}ann says: Sorry.\n"
+    expect receive("bob") == "ann says: Sorry.\n"
+    expect send("ann", "say{"x".repeat(300)}\n") == "That line was too long. Goodbye.\n"
+  })
+}
+
 test "someone who's at no bench can neither talk nor hear" with scenarios {
   with_server(() => {
     gather_for_talk()

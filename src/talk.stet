@@ -43,15 +43,30 @@ pub fn handle_connection(edit connection: listener.Connection) {
     excused_until = shared_state.read(Shared, shop => shop.excused_until(session))
     connection.idle_timeout = usual_silence + max(excused_until - last_heard, 0s)
     connection.mark_idle()
-    line = connection.read_line_or(
-      max_line_size,
-      workshop.output_for(session),
-      () => shared_state.read(Shared, shop => shop.has_output(session)),
-    ) else continue
-
-    last_heard = Clock.monotonic()
-    if not line.trim().is_empty() { answer(session, line.utf8_lossy()) }
+    if answer_next_line(edit connection, session) { last_heard = Clock.monotonic() }
   }
+}
+
+// Returns false if there's something to send before a whole line has come.
+fn answer_next_line(edit connection: listener.Connection, session: Session) -> Bool {
+  input = connection.read_line_or(
+    max_line_size,
+    workshop.output_for(session),
+    () => shared_state.read(Shared, shop => shop.has_output(session)),
+  ) catch :too_long {
+    // A long message is only refused, where any other long line ends the connection.
+    if command.after_say(connection.buffered().first_items(max_line_size).utf8_lossy()) is none {
+      fail listener.EndReason.too_long
+    }
+
+    connection.skip_line()
+    refuse(session, Refused { reason: command.message_rule })
+    return true
+  }
+
+  line = input else return false
+  if not line.trim().is_empty() { answer(session, line.utf8_lossy()) }
+  true
 }
 
 // A command that's refused changes nothing, since its draft of the state is dropped.
@@ -66,8 +81,12 @@ fn answer(session: Session, line: Str) {
 
     shared_state.change(Shared, (shop, tx) => shop.run(edit tx, session, asked, in_transit))
   } catch e {
-    shared_state.change(Shared, (shop, tx) => shop.refuse(edit tx, session, e))
+    refuse(session, e)
   }
+}
+
+fn refuse(session: Session, refused: Refused) {
+  shared_state.change(Shared, (shop, tx) => shop.refuse(edit tx, session, refused))
 }
 
 fn greet(edit connection: listener.Connection) -> Guest {
