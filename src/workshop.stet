@@ -228,6 +228,11 @@ pub fn Workshop.run(
     identical(self, old self)
   }
 
+  // Talk changes no game, no clock and no player.
+  claim if asked is :say(_) {
+    identical(self, Workshop { ..old self, outboxes: @outboxes })
+  }
+
   if not @is_in_control(session) { return }
   name = session.name
   match asked {
@@ -255,6 +260,21 @@ pub fn Workshop.run(
 
 fn Workshop.say(edit self, edit tx: Tx, name: Str, message: Message, in_transit: InTransit)
     fails Refused {
+  // Nobody hears what's refused.
+  claim if fails { identical(self, old self) }
+
+  // Only someone who has a seat at the speaker's bench is sent anything.
+  claim every id: SessionId {
+    @outboxes.get(id) == (old @outboxes).get(id) or (old self).is_seated_with(id, name)
+  }
+
+  // Unless their connection is ending, they get the message under the speaker's name.
+  claim every id: SessionId {
+    if @outboxes.get(id) is some(outbox) and (old @outboxes).get(id) != outbox {
+      outbox.is_last or outbox.text.ends_with("{name} says: {message}\n")
+    }
+  }
+
   bench_name = @bench_of(name)
   for hearer in @benches.at(bench_name).people() {
     if hearer != name and @is_far_behind(hearer, in_transit) {
@@ -263,6 +283,12 @@ fn Workshop.say(edit self, edit tx: Tx, name: Str, message: Message, in_transit:
   }
 
   @announce(edit tx, bench_name, "{name} says: {message}")
+}
+
+spec fn Workshop.is_seated_with(self, id: SessionId, name: Str) -> Bool {
+  @players.get(name)?.bench is some(bench_name)
+    and @benches.get(bench_name) is some(bench)
+    and any seated in bench.players { @players.get(seated)?.presence == :connected(id) }
 }
 
 fn Workshop.is_far_behind(self, name: Str, in_transit: InTransit) -> Bool {
