@@ -5,6 +5,9 @@
   slower reader disconnected, against rule 10. So it's refused while someone else at the bench is
   far behind, and only then. Someone who stops reading on purpose can silence their bench that way.
   Letting just that person miss the talk would prevent it, but then not everyone hears what's said.
+- Should talk have a top pace, as joins do? It has none, so a rival can scroll the bench off my
+  screen. If my client is slow, they can also pile up minutes of talk on my own machine, where the
+  server can't see it, ahead of the news that it's my turn.
 
 ## Rules that must always hold
 1. I get a part or a prize only when my arm's segments end exactly on its square.
@@ -76,4 +79,5 @@ README.md and src/rules.txt give the rules of play. These are the rest.
 - A connection is closed after a line of over 256 bytes, when 64 KB of messages are waiting for it,
   or when it's been silent for an hour plus seven turns' time. Silence doesn't count during a game
   at its player's bench, and that time starts afresh when the game ends.
-  A `say` line of over 256 bytes is only refused, as a message that's too long.
+  A `say` line of over 256 bytes is only refused, as a message that's too long. Its speaker's news
+  waits until that line has ended.

@@ -50,6 +50,15 @@ pointing its hinge up.
 
 `1 H 4 G` reaches a bronze. The gold takes two hinges, as in `1 H 2 3 H 1 G`.
 
+## Talking
+At a bench, you can type `say Nice block!` at any time, even off your turn or when your robot is
+out. The people there, you too, hear `ann says: Nice block!`. It isn't kept for someone who's away
+or joins later, and the clock runs on. A message is 1 to 200 plain ASCII letters, digits, spaces or
+punctuation.
+
+While someone else at the bench is far behind in reading, `say` is refused and names them, so that
+a flood of talk can't get them disconnected.
+
 ## Playing the computer
 Between games, `add easy` or `add hard` seats a computer player at your bench, and `remove hard-1`
 sends that one away. It moves at once, by the same rules as you, and knows only what `look` shows.
@@ -121,6 +130,12 @@ put into words. These are about keeping a seat:
   command, and its end affects no player and no bench.
 - Neither a return, nor being cut off while your robot is working, changes any game or its clock.
 
+These are about a `say` that has been read and matched to its speaker:
+- It changes no game, no clock and no player.
+- Only people who have a seat at the speaker's bench are sent anything, and nobody hears one that's
+  refused. Unless a hearer's connection is ending, what they're sent ends with the speaker's name,
+  `says:` and the message.
+
 No proof says that the server never panics.
 
 ## What's only tested
@@ -137,6 +152,9 @@ No proof says that the server never panics.
   are compared with a separate model of the seats.
 - That strangers can't get you disconnected: the limits on joins and returns, and how much news
   they can cause. test/abandon.stet fills the built server's memory with abandoned games.
+- Which messages are accepted, and that everyone at the bench hears each one once, in order, with
+  nothing more. That a flood of talk doesn't get a slow reader disconnected: test/flood.stet checks
+  how much can pile up for one on real sockets.
 - How well the computer plays, and that it goes only by what's drawn. That a hint's words are those
   of its move and are never out of date: throughout generated games, each is typed back in.
 - Seating computer players, that nobody can move for one, and that each of their turns gets played,
