@@ -96,7 +96,11 @@ game ends. `leave` and `quit` are final, and so is disconnecting once your robot
 leave if your arm wears out, or the game ends, while you're away.
 
 ## What's proved
-These hold for every game, whatever is played. The rule of a move that they refer to is `route` in
+Every proof here stops short of the connection. Reading what you type, crediting it to you and your
+robot, putting the result into words and sending them to the right person are only tested. No proof
+says that the server never panics.
+
+These hold for every game, whatever is played. Where an arm may go is defined by `route` in
 src/pose.stet, which is written apart from the code that moves an arm.
 - A take is accepted exactly when it's your turn, your settings suit your arm, nothing is in its
   way, and something lies where it ends. Your arm goes just the way that you set it, and you get
@@ -122,21 +126,20 @@ src/pose.stet, which is written apart from the code that moves an arm.
 - The computer's choice, for itself or for a hint, is a move that's accepted on that robot's turn.
   It's a pass only if nothing can be taken. Choosing never goes on forever.
 
-Those proofs begin with a move that has been read and matched to a robot, and end before anything is
-put into words. These are about keeping a seat:
+These are about keeping a seat:
 - A connection gets control of a player only by giving a name that's free, or that player's name
   and present key. Any other key changes nothing.
-- A return puts the new connection in control. One that's no longer in control can't carry out a
-  command, and its end affects no player and no bench.
+- A return puts the new connection in control. That the old one then loses control is only tested.
+- A connection that has lost control can't carry out a command, and its end affects no player and
+  no bench.
 - Neither a return, nor being cut off while your robot is working, changes any game or its clock.
 
-These are about a `say` that has been read and matched to its speaker:
-- It changes no game, no clock and no player.
-- Only people who have a seat at the speaker's bench are sent anything, and nobody hears one that's
-  refused. Unless a hearer's connection is ending, what they're sent ends with the speaker's name,
-  `says:` and the message.
-
-No proof says that the server never panics.
+These are about talk:
+- A `say` changes no game, no clock and no player. But a flood of talk can keep a slow reader from
+  seeing that it's their turn until it has timed out.
+- Only people at the speaker's bench hear a message, and nobody hears one that's refused.
+- Whoever hears a message gets it under the speaker's name. That everyone at the bench does hear it,
+  with nothing put in front, is only tested.
 
 ## What's only tested
 - The words: reading commands, the drawing, and the lists as they're printed, including which arm
