@@ -53,3 +53,58 @@ Each of these was seen on the built server. The first two are the questions at t
 - Floods by one to three talkers, which didn't delay a prompt reader's own commands. Readers of 100
   bytes to 20 KB a second, some with small socket buffers, all stayed connected through 13 minutes.
 - Stopping the server during a game, and giving the old key after a restart.
+
+## 2027-01-07, at 3b4ec67
+A second review, of what the first left out: mostly abandoned games, and a server that's short of
+memory. Two bugs, which both take a hostile stranger. None was found in the rules of play.
+
+### Bug: after a stranger abandons many games, `benches` disconnects whoever types it
+Input, with the default options, on a machine with 24 GB:
+1. ann and bob start a game at oak.
+2. A stranger connects, sends `z0`, `join z0`, `add easy` and `start`, and drops the connection.
+   They do it again as `z1`, and so on, 220,000 times. That took 21 s, one connection at a time.
+3. ann types `benches`.
+
+Right answer: the first 50 benches and a count of the rest, as NOTES.md says, and as she got after
+210,000. She stays connected, by rule 10: "If I read what I'm sent, nobody without my key can get me
+disconnected."
+
+What it did: ann got no answer, her connection was reset, and bob heard `ann is cut off.` A
+newcomer who typed `benches` was reset too. The log said `task stopped: Memory`, though the server
+was using only 1.4 GB and still took new names. ann could return by her key.
+
+### Bug: a stranger can stop a key from working, until its robot is lost
+Input, with the default options and `STET_MEMORY=256M`, as on a small host:
+1. ann and bob start a game at oak.
+2. A stranger opens 668 connections and gives each a name. The server allows 682.
+3. They abandon games as above until a new name is told that the workshop is full, which took about
+   26,900. A key still works at this point.
+4. They seat the 668 in fours. At each bench, three send `say ` and 300 `x` with no newline, and
+   the fourth says 200 `x`, 150 times. They keep these connections open. Steps 2 to 4 took 14 s.
+5. bob's connection drops. He connects again and gives his name and key, about every ten seconds.
+   ann passes on her turns.
+
+Right answer: `bob is back.` NOTES.md says that when memory is 70% full, new names are refused "so
+that abandoned games can't crowd out those being played. A key still works."
+
+What it did: for over six minutes, each of bob's tries got the welcome and then a reset, and the log
+had the panic `the shared state can't grow, because the process is near its memory limit`. His turn
+timed out twice, ann heard `bob leaves bench oak.`, and after that his key didn't match.
+
+The abandoned games didn't time out, either. The log said `couldn't end a turn at bench z…` for each
+of them about once a second, which came to 6.4 million lines and 367 MB in under five minutes. In
+another run the stranger closed the 668 straight after step 5, and bob's next try worked.
+
+### Also tried
+- The first review's bug has a second, harmless symptom. If I return by key while my old connection
+  is partway through a long `say` line, that connection isn't closed until its line ends. A `pass`
+  sent on it afterwards does nothing.
+- No fault was found in the rest:
+  - Half-closed connections, and a last line with no newline.
+  - Unicode spaces around `say`, squares and settings such as `a01` and `+3`, plans of 120 parts,
+    and extra words after commands.
+  - `--turn-time` from `-1s` to `100000d`.
+  - Up to 1,000 connections that each start a new game against `hard`, ask for a hint and leave,
+    without pause. My slowest answer took 0.3 s.
+  - 25,000 abandoned games with three `hard` players each, left to time out at 256 MB without step 4
+    above. There was no panic, and my answers took 0.01 s at most.
