@@ -14,7 +14,7 @@ pub fn start_server(port: net.Port, memory: Setting, turn_time: Duration) -> exe
   server
 }
 
-pub type Client { socket: net.Conn, connection: Connection }
+pub type Client { pub readonly socket: net.Conn, connection: Connection }
 
 pub fn Client.new(port: net.Port) -> Client {
   socket = net.connect("127.0.0.1", port)
@@ -28,8 +28,9 @@ pub fn Client.new(port: net.Port) -> Client {
 // Returns none if the workshop is full.
 pub fn enter(port: net.Port, name: Str) -> Client? {
   var client = Client.new(port)
-  _ = client.ask("{name}\n", "Welcome")
-  answer = client.next_line()
+  client.push("{name}\n")
+  var answer = client.next_line()
+  if answer.starts_with("Welcome") { answer = client.next_line() }
   if answer.starts_with("The workshop is full") { return none }
   if not answer.starts_with("Hello") { panic("{name} was sent: {answer}") }
   client
@@ -42,7 +43,7 @@ pub fn Client.ask(edit self, text: Str, wanted: Str) -> ignorable Text {
   @connection.send(text)
   @connection.flush()
   loop {
-    line = @next_line() catch why { panic("no line began with \"{wanted}\": {why}") }
+    line = @next_line() catch why { panic("no line began with {wanted}: {why}") }
     if line.starts_with(wanted) { return line }
   }
 }

@@ -1,6 +1,7 @@
 // A stranger holds nearly every connection to a server with 256 MB, abandons games until a new name
 // is turned away, and then tries to use still more memory. bob's key has to work at his first try,
-// and turns have to go on timing out. Each tactic is tried on a server of its own.
+// turns have to go on timing out, and ann, who is partway through a line, has to stay connected.
+// Each tactic is tried on a server of its own.
 import exec
 import io
 import net
@@ -12,29 +13,36 @@ const max_crowd = 668
 const spare_connections = 8
 const turn_time = 20s
 
-type Tactic = pile_up_talk | leave_answers_unread
+type Tactic =
+  | pile_up_talk
+  | leave_answers_unread
+  | leave_lines_unfinished
+  | multiply_games
+  | take_every_connection
 
-fn gather_crowd(port: net.Port) -> List<Client> {
-  var crowd = List<Client>()
-  while crowd.size < max_crowd + spare_connections {
-    crowd.push(client.enter(port, "c{crowd.size}") else break)
-  }
-
-  crowd.truncate(crowd.size - spare_connections)
-  _ = tasks.sleep(1s)  // The server has to notice that they've gone.
-  crowd
+// Stops early if a name is turned away.
+fn grow_crowd(edit crowd: List<Client>, port: net.Port, size: Int) {
+  while crowd.size < size { crowd.push(client.enter(port, "c{crowd.size}") else return) }
 }
 
-// Returns the lines that would get the stranger back to each game.
-fn abandon_games(port: net.Port) -> List<Text> {
+// Returns the lines that would get the stranger back to each robot.
+fn abandon_games(port: net.Port, names_per_game: Int) -> List<Text> {
   var keys = List<Text>()
   loop {
-    var stranger = client.enter(port, "z{keys.size}") else return keys
-    keys.push(stranger.await_key("join z{keys.size}\nadd easy\nstart\n"))
+    game = keys.size / names_per_game
+    var players = List<Client>()
+    for seat in 0..names_per_game {
+      var player = client.enter(port, "z{game}s{seat}") else return keys
+      player.ask("join z{game}\n", "z{game}s{seat} joins")
+      players.push(player)
+    }
+
+    players[0].push("add easy\nstart\n")
+    for edit player in players { keys.push(player.await_key("")) }
   }
 }
 
-fn attack(tactic: Tactic, edit crowd: List<Client>) {
+fn attack(tactic: Tactic, port: net.Port, edit crowd: List<Client>, keys: [Text]) {
   match tactic {
     :pile_up_talk => {
       for n in 0..crowd.size { crowd[n].ask("join c{n / 4}\n", "c{n} joins") }
@@ -47,6 +55,14 @@ fn attack(tactic: Tactic, edit crowd: List<Client>) {
     :leave_answers_unread => for n, member in crowd {
       member.push("join c{n}\nadd easy\nstart\n{"rules\n".repeat(20_000)}")
     }
+    :leave_lines_unfinished => for member in crowd {
+      member.push("{"{" ".repeat(250)}\n".repeat(500)}{"rules\n".repeat(49)}loo")
+    }
+    :multiply_games => for n, key in keys {
+      var player = Client.new(port)
+      player.ask("{key}leave\njoin y{n}\n{"add easy\n".repeat(3)}start\n", "The game begins")
+    }
+    :take_every_connection => grow_crowd(edit crowd, port, Int.max_value())
   }
 }
 
@@ -55,21 +71,33 @@ fn withstand(tactic: Tactic, port: net.Port) {
   var ann = Client.new(port), bob = Client.new(port)
   ann.ask("ann\njoin oak\n", "Wait")
   bob_key = bob.await_key("bob\njoin oak\nstart\n")
+  cy_key = Client.new(port).await_key("cy\njoin elm\nadd easy\nstart\n")
+  first_turns_end = Clock.monotonic() + turn_time
+  ann.push("loo")
 
-  var crowd = gather_crowd(port)
-  abandoned = abandon_games(port)
-  attack(tactic, edit crowd)
-  _ = tasks.sleep(turn_time + 2s)
+  var crowd = List<Client>()
+  grow_crowd(edit crowd, port, max_crowd + spare_connections)
+  crowd.truncate(crowd.size - spare_connections)
+  _ = tasks.sleep(1s)  // The server has to notice that they've gone.
+  keys: List<Text> = match tactic {
+    :take_every_connection => []
+    :multiply_games => abandon_games(port, names_per_game: 4)
+    else => abandon_games(port, names_per_game: 1)
+  }
+
+  attack(tactic, port, edit crowd, keys)
+  _ = tasks.sleep(max(first_turns_end - Clock.monotonic(), 0s) + 3s)
   ann.ask("", "ann has run out of time.")
 
-  bob = Client.new(port)
+  Net.close(bob.socket)
   ann.ask("", "bob is cut off.")
-  bob.ask(bob_key, "Welcome")
-  if bob.next_line() != "bob is back." { panic("{tactic}: bob was refused") }
-
-  var stranger = Client.new(port)
-  first_row = stranger.ask(abandoned[0], " 1 ")
-  if first_row.contains("Round 1 ") { panic("{tactic}: an abandoned game stood still") }
+  if tactic is :take_every_connection { attack(tactic, port, edit crowd, []) }
+  bob = Client.new(port)
+  bob.ask(bob_key, "bob is back.")
+  ann.ask("k\n", "A ann: ")
+  if Client.new(port).ask(cy_key, " 1 ").contains("Round 1 ") {
+    panic("{tactic}: an abandoned game stood still")
+  }
 
   crowd.clear()
   if exec.stop(server, :term, 10s) is not :exited(0) { panic("the server didn't stop cleanly") }
