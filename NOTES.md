@@ -27,6 +27,7 @@
     still answered within a second.
 14. Only the people at my bench hear what I say, and always under my name.
 15. Talk never changes a game or its clock.
+16. Filling the server's memory never stops my key or my game's clock.
 
 ## Other rules
 README.md and src/rules.txt give the rules of play. These are the rest.
@@ -74,8 +75,6 @@ README.md and src/rules.txt give the rules of play. These are the rest.
 - Names and commands ignore case. A player's or a bench's name is 1 to 12 ASCII letters or digits,
   and no two players have the same one. A direction can be given by its first letter.
 - Every refusal begins with `No:`. `benches` lists the first 50 by name, and counts the rest.
-- When the server's memory is 70% full, a new name is told that the workshop is full, so that
-  abandoned games can't crowd out those being played. A key still works.
 - A connection is closed after a line of over 256 bytes, when 64 KB of messages are waiting for it,
   or when it's been silent for an hour plus seven turns' time. Silence doesn't count during a game
   at its player's bench, and that time starts afresh when the game ends.

@@ -17,6 +17,11 @@ which `--turn-time 90s` changes.
 Benches have no passwords, so anyone who can connect may take a free seat and start a game. Nothing
 is saved when the server stops.
 
+The server goes by its memory limit, which is the machine's unless you set one, as in
+`STET_MEMORY=256M`. That much allows 512 connections, and 7,281 players including those who are
+away. A new name is told that the workshop is full when there are that many players, or only four
+connections are left. Those are kept for people who return by key.
+
 ## Playing
 Type `rules` for [the rules](src/rules.txt), and `help` for the commands. On your turn you're sent
 the bench, which is different in each game, and a list of what you can reach.

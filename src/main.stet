@@ -6,6 +6,7 @@ import cli
 import net
 import tasks
 import server/listener
+import ./capacity
 import ./talk
 import ./workshop { Shared }
 
@@ -21,13 +22,15 @@ fn main() {
     fail cli.invalid("next-arm", "--turn-time has to be at least 1s")
   }
 
+  options = talk.options(turn_time)
+  limit = capacity.limit(options.effective_max_connections())
   with Shared = workshop.new(turn_time) {
     has_listened = listener.serve(
       address.host,
       address.port,
-      talk.options(turn_time),
+      options,
       port => Console.line("listening on {address.line_with_port(port)}"),
-      connection => talk.handle_connection(edit connection),
+      connection => talk.handle_connection(edit connection, limit),
       talk.send_goodbye,
       background: workshop.keep_games_going,
     )

@@ -2,8 +2,8 @@
 import net
 import shared_state
 import tasks
-import server/config
 import server/listener
+import ./capacity { Headcount }
 import ./command { Refused }
 import ./key
 import ./workshop { InTransit, Session, Shared }
@@ -15,7 +15,7 @@ pub fn options(turn_time: Duration) -> listener.Options {
     idle_timeout: 1h + turn_time * 7,
     shutdown_timeout: 4s,
     files_per_connection: 0,
-    memory_per_connection: 192 << 10,  // a full outbox, another being sent, and a game
+    memory_per_connection: capacity.memory_per_connection,
     limits: tasks.Limits { cpu: :per_slice(10s), memory: 16 << 20 },
   }
 }
@@ -27,8 +27,8 @@ fn see_out(session: Session) {
   shared_state.change(Shared, (shop, tx) => shop.exit(edit tx, session))
 }
 
-pub fn handle_connection(edit connection: listener.Connection) {
-  guest = greet(edit connection)
+pub fn handle_connection(edit connection: listener.Connection, limit: Headcount) {
+  guest = greet(edit connection, limit)
   session = guest.session
   socket = connection.socket
   shared_state.change(Shared, (shop, _) => shop.note_socket(session, socket))
@@ -89,16 +89,13 @@ fn refuse(session: Session, refused: Refused) {
   shared_state.change(Shared, (shop, tx) => shop.refuse(edit tx, session, refused))
 }
 
-fn greet(edit connection: listener.Connection) -> Guest {
+fn greet(edit connection: listener.Connection, limit: Headcount) -> Guest {
   connection.send("Welcome to Build Your Next Arm. What's your robot's name?\n")
   loop {
     connection.mark_idle()
     line = connection.read_line(max_line_size).utf8_lossy().trim().lower_ascii()
-
-    // A game outlasts its connections, so the limit on those doesn't keep abandoned games from
-    // filling the memory. Each takes a new name, and the room that's left is for players who are
-    // here already.
-    if command.is_name(line) and not config.has_memory_for_growth() { fail listener.EndReason.full }
+    has_room = shared_state.read(Shared, shop => shop.headcount().is_below(limit))
+    if command.is_name(line) and not has_room { fail listener.EndReason.full }
     session = sign_in(line) catch e {
       connection.send("{e.in_words()}\n")
       continue

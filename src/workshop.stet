@@ -4,6 +4,7 @@ import net
 import rate_limit { Window }
 import shared_state { KeyQueue, SharedState, Table, Tx, Visitor }
 import tasks
+import ./capacity { Headcount }
 import ./command { Command, Message, Move, Refused }
 import ./computer { Choice }
 import ./drawing
@@ -169,6 +170,10 @@ spec fn Workshop.has_key(self, name: Str, given: Str) -> Bool {
 }
 
 pub fn Workshop.is_taken(self, name: Str) -> Bool { @players.has(name) }
+
+pub fn Workshop.headcount(self) -> Headcount {
+  Headcount { players: @players.size(), connections: @outboxes.size() }
+}
 
 // Returns false once another connection has taken over, whoever has the name by now.
 fn Workshop.is_in_control(self, session: Session) -> Bool {

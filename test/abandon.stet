@@ -31,7 +31,7 @@ fn main() {
   program = Env.get("PROGRAM") else panic("PROGRAM isn't set")
   port = settings.port("PORT") else panic("PORT isn't set")
   command = exec.any_program(program, ["--listen", "127.0.0.1:{port}", "--turn-time", "1h"])
-  memory = exec.EnvVar { name: "STET_MEMORY", value: "32M" }
+  memory = exec.EnvVar { name: "STET_MEMORY", value: "256M" }
   :started(server) = exec.start(command, exec.Start { output: :pipe, settings: [memory] })
     else panic("the server didn't start")
   if Exec.stream(server, :output)?.next() is none { panic("the server didn't start") }
