@@ -1134,3 +1134,24 @@ test "a flood of talk doesn't get a slow reader disconnected, and they miss noth
     say("eve", "Sorry.", heard_by: "vi")
   })
 }
+
+test "news reaches a player who's partway through a long message, and so does a takeover"
+    with scenarios {
+  with_server(() => {
+    (_, bob_key) = begin_with_keys()
+    unfinished = "say {"x".repeat(300)}"
+    expect send("bob", unfinished) == ""
+    _ = send("ann", "pass\n")
+    seen = receive("bob")
+    expect seen.starts_with("ann passes.\n     a   b") and seen.contains("In reach")
+    expect seen.ends_with("Your turn, bob: take, plan, fit or pass.\n")
+    expect send("bob", " pass\n") == bad_message
+    expect send("ann", "pass\n") == "No: it isn't your turn.\n"
+
+    expect send("bob", unfinished) == ""
+    expect send("new", "bob {bob_key}\n").contains("bob is back.")
+    reply = write_bytes("bob", "", 1s)
+    expect reply.bytes() == "You've connected from somewhere else. Goodbye.\n"
+    expect reply.is_closed()
+  })
+}
