@@ -1155,3 +1155,37 @@ test "news reaches a player who's partway through a long message, and so does a 
     expect reply.is_closed()
   })
 }
+
+type Padding = Int where 0 <= it <= 600
+type Pieces = List<u8> where it.size <= 8
+
+// A line, and the sizes of the pieces in which all but its last byte may arrive.
+data Typing { is_talk: Bool, padding: Padding, has_crlf: Bool, pieces: Pieces }
+
+test "however a line is typed, news arrives at once, and the line gets its one answer" (
+  typing: Typing,
+) with scenarios {
+  set_time_limit(120s)
+  (line, answer) = if not typing.is_talk {
+    ("benches".pad_start(min(typing.padding, 256)), "oak: ann, bob\n")
+  } else if typing.padding < 196 {
+    ("say {"x".repeat(typing.padding)}leave", "bob says: {"x".repeat(typing.padding)}leave\n")
+  } else {
+    ("say {"x".repeat(typing.padding)}leave", bad_message)
+  }
+
+  with_server(() => {
+    gather("oak", ["ann", "bob"])
+    typed = "{line}{if typing.has_crlf { "\r" } else { "" }}"
+    var sent = 0
+    for size in typing.pieces.map(size => Int(size)) + [typed.size] {
+      piece = typed[sent..].first_bytes(size)
+      sent += piece.size
+      expect send("bob", piece) == ""
+      wait(2s)
+      say("ann", "Still there?", heard_by: "bob")
+    }
+
+    expect send("bob", "\nbenches\n") == "{answer}oak: ann, bob\n"
+  })
+}
