@@ -19,7 +19,8 @@
 7. What the server lists as in my reach is exactly what I can take.
 8. Only my key gets my robot, and only one connection controls it at a time.
 9. Dropping and returning never gains me time, a turn, a part or a point.
-10. If I read what I'm sent, nobody without my key can get me disconnected.
+10. If I read what I'm sent, nobody without my key can get me disconnected, whatever I'm partway
+    through typing.
 11. A computer player is bound by every rule that binds me, nobody can control it, and a game never
     gets stuck on its turn.
 12. If I type a hint's command before anything else changes, it's accepted.
@@ -78,5 +79,4 @@ README.md and src/rules.txt give the rules of play. These are the rest.
 - A connection is closed after a line of over 256 bytes, when 64 KB of messages are waiting for it,
   or when it's been silent for an hour plus seven turns' time. Silence doesn't count during a game
   at its player's bench, and that time starts afresh when the game ends.
-  A `say` line of over 256 bytes is only refused, as a message that's too long. Its speaker's news
-  waits until that line has ended.
+  A `say` line of over 256 bytes is only refused, as a message that's too long, when it ends.

@@ -32,41 +32,63 @@ pub fn handle_connection(edit connection: listener.Connection, limit: Headcount)
   session = guest.session
   socket = connection.socket
   shared_state.change(Shared, (shop, _) => shop.note_socket(session, socket))
-  usual_silence = connection.idle_timeout
-  var last_heard = Clock.monotonic()
+  var last_heard = Clock.monotonic(), typed = List<u8>()
   loop {
     outbox = shared_state.change(Shared, (shop, _) => shop.take_outbox(session))
     connection.send(outbox.text)
     if outbox.is_last { return }
-
-    // The listener counts from the last input, so add the part since then that a game excuses.
-    excused_until = shared_state.read(Shared, shop => shop.excused_until(session))
-    connection.idle_timeout = usual_silence + max(excused_until - last_heard, 0s)
     connection.mark_idle()
-    if answer_next_line(edit connection, session) { last_heard = Clock.monotonic() }
+    if not wait_for_input(edit connection, session, last_heard) { continue }
+    last_heard = Clock.monotonic()
+    line = read_more(edit connection, edit typed) else continue
+    if line.size > max_line_size {
+      refuse(session, Refused { reason: command.message_rule })
+    } else if not line.trim().is_empty() {
+      answer(session, line.utf8_lossy())
+    }
+
+    // A burst of lines mustn't hold up other connections.
+    if connection.buffered_size() > 0 { _ = tasks.sleep(0s) }
   }
 }
 
-// Returns false if there's something to send before a whole line has come.
-fn answer_next_line(edit connection: listener.Connection, session: Session) -> Bool {
-  input = connection.read_line_or(
-    max_line_size,
+// Returns false if there's something to send first.
+fn wait_for_input(
+  edit connection: listener.Connection,
+  session: Session,
+  last_heard: MonotonicTime,
+) -> Bool {
+  excused_until = shared_state.read(Shared, shop => shop.excused_until(session))
+  outcome = connection.wait_for_input_or(
     workshop.output_for(session),
+    max(last_heard, excused_until) - Clock.monotonic() + connection.idle_timeout,
     () => shared_state.read(Shared, shop => shop.has_output(session)),
-  ) catch :too_long {
-    // A long message is only refused, where any other long line ends the connection.
-    if command.after_say(connection.buffered().first_items(max_line_size).utf8_lossy()) is none {
-      fail listener.EndReason.too_long
-    }
+  )
+  match outcome {
+    :input => true
+    :condition_met => false
+    :timed_out => fail listener.EndReason.idle
+  }
+}
 
-    connection.skip_line()
-    refuse(session, Refused { reason: command.message_rule })
-    return true
+// Adds what has arrived of a line to `typed`, and returns the line if it has ended. Of a long one,
+// it keeps just enough to show that it's too long.
+//
+// This never waits for the rest, which would hold back news. Nor does it leave part of a line with
+// the listener, which closes such connections when other people have made memory short.
+fn read_more(edit connection: listener.Connection, edit typed: List<u8>) -> List<u8>? {
+  piece = connection.read_some(connection.buffered().find_or_end('\n') + 1)
+  typed.extend(piece.cut('\n').0.first_items(max_line_size + 2 - typed.size))
+  line = copy (typed.strip_suffix("\r") else typed)
+
+  // A long message is only refused, where any other long line ends the connection.
+  if line.size > max_line_size and command.after_say(line[..max_line_size].utf8_lossy()) is none {
+    fail listener.EndReason.too_long
   }
 
-  line = input else return false
-  if not line.trim().is_empty() { answer(session, line.utf8_lossy()) }
-  true
+  if not piece.ends_with("\n") { return none }
+  typed.clear()
+  line
 }
 
 // A command that's refused changes nothing, since its draft of the state is dropped.
