@@ -1189,3 +1189,58 @@ test "however a line is typed, news arrives at once, and the line gets its one a
     expect send("bob", "\nbenches\n") == "{answer}oak: ann, bob\n"
   })
 }
+
+const too_much_talk = "No: too much talk. Try again in a few seconds.\n"
+const five_messages = "say 1\nsay 2\nsay 3\nsay 4\nsay 5\n"
+
+fn five_heard_from(name: Str) -> Text { five_messages.replace("say", "{name} says:") }
+
+test "a person may say five messages in ten seconds, and refused ones don't count" with scenarios {
+  with_server(() => {
+    gather("oak", ["ann", "bob"])
+    expect send("ann", "{five_messages}say 6\n") == "{five_heard_from("ann")}{too_much_talk}"
+    expect receive("bob") == five_heard_from("ann")
+    expect send("ann", "say\nsay café\n") == "{no_message}{bad_message}"
+    say("bob", "hi", heard_by: "ann")
+    wait(4500ms)
+    expect send("ann", five_messages) == too_much_talk.repeat(5)
+    wait(7s)
+    expect send("ann", five_messages) == five_heard_from("ann")
+    expect receive("bob") == five_heard_from("ann")
+  })
+}
+
+test "no join, new name, game or return gets anyone more talk" with scenarios {
+  with_server(() => {
+    gather("oak", ["ann", "bob", "cy"])
+    expect send("cy", five_messages) == five_heard_from("cy")
+    expect send("cy", "leave\njoin oak\nsay hi\n").ends_with(too_much_talk)
+    quit("cy")
+    gather("oak", ["dee"])
+    expect send("dee", "say hi\n") == too_much_talk
+    expect send("ann", five_messages).ends_with(five_heard_from("ann"))
+    ann_key = key_in(send("ann", "start\n"), "ann")
+    expect send("new", "ann {ann_key}\nsay 6\n").ends_with("{ann_to_move}{too_much_talk}")
+  })
+}
+
+test "after a minute's flood of talk, a slow reader sees their turn within ten seconds"
+    with scenarios {
+  set_time_limit(120s)
+  with_server(() => {
+    begin(["ann", "bob"])
+    time_per_byte = 2ms
+    var caught_up_at = Clock.monotonic()
+    passes_at = Clock.monotonic() + 1m
+    while Clock.monotonic() < passes_at {
+      _ = send("ann", "say {"x".repeat(200)}\n".repeat(20))
+      arrived = receive("bob")
+      caught_up_at = max(caught_up_at, Clock.monotonic()) + time_per_byte * arrived.size
+    }
+
+    _ = send("ann", "pass\n")
+    turn = receive("bob")
+    expect turn.ends_with("Your turn, bob: take, plan, fit or pass.\n")
+    expect max(caught_up_at, Clock.monotonic()) + time_per_byte * turn.size - passes_at < 10s
+  })
+}
