@@ -5,9 +5,6 @@
   slower reader disconnected, against rule 10. So it's refused while someone else at the bench is
   far behind, and only then. Someone who stops reading on purpose can silence their bench that way.
   Letting just that person miss the talk would prevent it, but then not everyone hears what's said.
-- Should talk have a top pace, as joins do? It has none, so a rival can scroll the bench off my
-  screen. If my client is slow, they can also pile up minutes of talk on my own machine, where the
-  server can't see it, ahead of the news that it's my turn.
 
 ## Rules that must always hold
 1. I get a part or a prize only when my arm's segments end exactly on its square.
@@ -71,6 +68,9 @@ README.md and src/rules.txt give the rules of play. These are the rest.
 - A line that isn't a whole command, such as `add medium`, `remove` alone or `say` without a proper
   message, is refused as that, even away from a bench.
 - Only spaces are dropped from a message's ends, so a tab anywhere after `say` gets it refused.
+- The other refusals of `say` come before the one for too much talk, and refused messages don't
+  count. A return, or a game's start or end, resets no count. A leaver's message is charged to a
+  joiner once, however often they rejoin. The counts go when the bench does.
 - While over 32 KB is waiting for someone else at the bench, in the server or on the network, `say`
   gets `No: bob is too far behind to hear that. Try again in a few seconds.`, and nobody hears it.
 - Names and commands ignore case. A player's or a bench's name is 1 to 12 ASCII letters or digits,

@@ -61,6 +61,10 @@ out. The people there, you too, hear `ann says: Nice block!`. It isn't kept for 
 or joins later, and the clock runs on. A message is 1 to 200 plain ASCII letters, digits, spaces or
 punctuation.
 
+You may say five messages at a bench in any ten seconds, and a further one is refused. When you
+join, you're also charged with the messages, in those ten seconds, of everyone who has already left
+that bench.
+
 While someone else at the bench is far behind in reading, `say` is refused and names them, so that
 a flood of talk can't get them disconnected.
 
@@ -140,8 +144,7 @@ These are about keeping a seat:
 - Neither a return, nor being cut off while your robot is working, changes any game or its clock.
 
 These are about talk:
-- A `say` changes no game, no clock and no player. But a flood of talk can keep a slow reader from
-  seeing that it's their turn until it has timed out.
+- A `say` changes no game, no clock and no player.
 - Only people at the speaker's bench hear a message, and nobody hears one that's refused.
 - Whoever hears a message gets it under the speaker's name. That everyone at the bench does hear it,
   with nothing put in front, is only tested.

@@ -1056,7 +1056,11 @@ test "talk isn't a move, and the clock runs on" with scenarios {
 test "talk isn't a join" with scenarios {
   with_server(() => {
     gather_for_talk()
-    for _ in 0..20 { say("ann", "Wait for dee.", heard_by: "bob") }
+    for _ in 0..5 {
+      say("ann", "Wait for dee.", heard_by: "bob")
+      say("bob", "I will.", heard_by: "ann")
+    }
+
     expect send("dee", "join oak\n").starts_with("dee joins bench oak.")
   })
 }
@@ -1128,9 +1132,10 @@ test "a flood of talk doesn't get a slow reader disconnected, and they miss noth
     var answers = ""
     for _ in 0..10 { answers.add(send("eve", "say {message}\n".repeat(100))) }
     said = answers.count("eve says: {message}\n")
-    refused = answers.count("No: vi is too far behind to hear that. Try again in a few seconds.\n")
-    expect said > 150 and refused > 0 and said + refused == 1000
+    refused = answers.count(too_much_talk)
+    expect said == 5 and refused == 995
     expect receive("vi") == "eve says: {message}\n".repeat(said)
+    wait(10s)
     say("eve", "Sorry.", heard_by: "vi")
   })
 }

@@ -10,6 +10,7 @@ import ./computer { Choice }
 import ./drawing
 import ./game { Game, Robot }
 import ./key { Key }
+import ./pace { Pace }
 import ./referee
 import ./strategy { Level }
 
@@ -73,6 +74,7 @@ type Bench {
   last_hint: (Position, Text)? = none,  // in this game
   last_game_ended: MonotonicTime = MonotonicTime.distant_past(),
   joins: Window = Window.new(),
+  talk: Pace = Pace.new(),
 }
 
 fn Bench.level_of(self, name: Str) -> Level? {
@@ -235,7 +237,8 @@ pub fn Workshop.run(
 
   // Talk changes no game, no clock and no player.
   claim if asked is :say(_) {
-    identical(self, Workshop { ..old self, outboxes: @outboxes })
+    identical(self, Workshop { ..old self, outboxes: @outboxes, benches: @benches })
+      and @leaves_benches_but_for_talk(old self)
   }
 
   if not @is_in_control(session) { return }
@@ -263,6 +266,16 @@ pub fn Workshop.run(
   }
 }
 
+spec fn Workshop.leaves_benches_but_for_talk(self, was: Workshop) -> Bool {
+  every name: Text {
+    match (@benches.get(name), was.benches.get(name)) {
+      (some(now), some(before)) => identical(now, Bench { ..before, talk: now.talk })
+      (none, none) => true
+      else => false
+    }
+  }
+}
+
 fn Workshop.say(edit self, edit tx: Tx, name: Str, message: Message, in_transit: InTransit)
     fails Refused {
   // Nobody hears what's refused.
@@ -287,6 +300,12 @@ fn Workshop.say(edit self, edit tx: Tx, name: Str, message: Message, in_transit:
     }
   }
 
+  var talk = @benches.at(bench_name).talk
+  if not talk.try_say(name, Clock.monotonic()) {
+    fail Refused { reason: "too much talk. Try again in a few seconds" }
+  }
+
+  @benches.at_to_edit(bench_name).talk = talk
   @announce(edit tx, bench_name, "{name} says: {message}")
 }
 
@@ -370,6 +389,7 @@ fn Workshop.join(edit self, edit tx: Tx, name: Str, bench_name: Str) fails Refus
   }
 
   @players.at_to_edit(name).bench = bench_name
+  @benches.at_to_edit(bench_name).talk.join(name)
   @seat(edit tx, name, bench_name)
 }
 
@@ -448,6 +468,7 @@ fn Workshop.unseat(edit self, edit tx: Tx, name: Str, bench_name: Str) {
   if presence is :away(_) { @players.remove(name) } else { @players.put(name, Player { presence }) }
   edit bench = @benches.at_to_edit(bench_name)
   bench.players.retain(player => player != name)
+  bench.talk.leave(name)
   if bench.people().is_empty() {
     @benches.remove(bench_name)
     @computer_turns.remove(bench_name)
@@ -536,6 +557,7 @@ fn Workshop.end_game(edit self, edit tx: Tx, bench_name: Str, state: Game) {
     computers: bench.computers,
     last_game_ended: Clock.monotonic(),
     joins: bench.joins,
+    talk: bench.talk,
   })
 
   for player in bench.people() {

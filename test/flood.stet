@@ -8,9 +8,6 @@ import server/listener { Connection }
 const bursts = 500
 const messages_per_burst = 100
 
-// That's 32 KB, plus what her own system accepts for her, with room to spare.
-const max_messages_waiting = 2000
-
 fn next_line(edit connection: Connection) -> Text { connection.read_line(256).utf8_lossy() }
 
 // Sends text, and reads up to the first line that begins with `wanted`.
@@ -28,7 +25,7 @@ fn flood(edit eve: Connection, message: Str) -> Int {
       line = next_line(edit eve)
       if line == "eve says: {message}" {
         said += 1
-      } else if not line.starts_with("No: vi is too far behind") {
+      } else if not line.starts_with("No: too much talk") {
         panic("eve was sent: {line}")
       }
     }
@@ -53,8 +50,10 @@ fn main() {
   ask(edit vi, "", "Your turn")
 
   message = "x".repeat(200)
+  began = Clock.monotonic()
   said = flood(edit eve, message)
-  if not (150 < said < max_messages_waiting) { panic("{said} messages were waiting for vi") }
+  periods = 1 + (Clock.monotonic() - began).seconds() / 10
+  if not (5 <= said <= 5 * periods) { panic("{said} messages were waiting for vi") }
 
   // She can move before she has caught up, and then hears all that eve did.
   vi.send("pass\n")
