@@ -1,7 +1,7 @@
 // These tests run the real main on a simulated network and clock, so a wait takes no time and a
 // race can be repeated.
 import tasks
-import server/scenarios { checkpoint, close, send_sigterm, wait, write_bytes }
+import server/scenarios { checkpoint, close, send_sigterm, wait, write_bytes, write_bytes_until }
 import ./grid { Square }
 
 const welcome = "Welcome to Build Your Next Arm. What's your robot's name?\n"
@@ -1247,5 +1247,22 @@ test "after a minute's flood of talk, a slow reader sees their turn within ten s
     turn = receive("bob")
     expect turn.ends_with("Your turn, bob: take, plan, fit or pass.\n")
     expect max(caught_up_at, Clock.monotonic()) + time_per_byte * turn.size - passes_at < 10s
+  })
+}
+
+test "someone who's far behind misses talk, is told so once, and silences nobody" with scenarios {
+  with_server(() => {
+    gather("oak", ["ann", "bob", "mal"])
+    for _ in 0..2 {
+      _ = write_bytes_until("mal", "rules\n".repeat(200), 0s, _ => true)
+      wait(10s)
+      say("ann", "one", heard_by: "bob")
+      say("ann", "two", heard_by: "bob")
+      backlog = receive("mal")
+      expect backlog.count("\nYou're too far behind, and are missing some talk.\n") == 1
+      expect not backlog.contains(" says: ")
+      say("ann", "three", heard_by: "bob")
+      expect receive("mal") == "ann says: three\n"
+    }
   })
 }
