@@ -256,7 +256,7 @@ pub fn Workshop.run(
     :add(level) => @add_computer(edit tx, @bench_of(name), level)
     :remove(leaver) => @remove_computer(edit tx, leaver, @bench_of(name))
     :start => @start(edit tx, @bench_of(name))
-    :say(message) => @say(edit tx, name, message, in_transit)
+    :say(message) => @say(edit tx, name, message, in_transit, Clock.monotonic())
     :ask(:hint) => @give_hint(edit tx, name)
     :ask(question) => {
       state = @benches.at(@bench_of(name)).game else fail no_game()
@@ -276,8 +276,19 @@ spec fn Workshop.leaves_benches_but_for_talk(self, was: Workshop) -> Bool {
   }
 }
 
-fn Workshop.say(edit self, edit tx: Tx, name: Str, message: Message, in_transit: InTransit)
-    fails Refused {
+fn Workshop.say(
+  edit self,
+  edit tx: Tx,
+  name: Str,
+  message: Message,
+  in_transit: InTransit,
+  now: MonotonicTime,
+) fails Refused {
+  // At a bench, only the speaker's own count gets a message refused, so nobody can silence them.
+  claim if (old @players).get(name)?.bench is some(at) and (old @benches).get(at) is some(bench) {
+    succeeds == (bench.talk.charges(name, now) < 5)
+  }
+
   // Nobody hears what's refused.
   claim if fails { identical(self, old self) }
 
@@ -301,7 +312,7 @@ fn Workshop.say(edit self, edit tx: Tx, name: Str, message: Message, in_transit:
   }
 
   var talk = @benches.at(bench_name).talk
-  if not talk.try_say(name, Clock.monotonic()) {
+  if not talk.try_say(name, now) {
     fail Refused { reason: "too much talk. Try again in a few seconds" }
   }
 
