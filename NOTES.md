@@ -1,11 +1,5 @@
 # Notes
 
-## Questions for the owner
-- May a proper `say` be refused? The ticket sets no limit on talk, but a flood of it would get a
-  slower reader disconnected, against rule 10. So it's refused while someone else at the bench is
-  far behind, and only then. Someone who stops reading on purpose can silence their bench that way.
-  Letting just that person miss the talk would prevent it, but then not everyone hears what's said.
-
 ## Rules that must always hold
 1. I get a part or a prize only when my arm's segments end exactly on its square.
 2. No arm ever crosses another.
@@ -26,6 +20,7 @@
 14. Only the people at my bench hear what I say, and always under my name.
 15. Talk never changes a game or its clock.
 16. Filling the server's memory never stops my key or my game's clock.
+17. Nobody who joins or shares my bench can silence me, or bury my turn under talk.
 
 ## Other rules
 README.md and src/rules.txt give the rules of play. These are the rest.
@@ -71,8 +66,8 @@ README.md and src/rules.txt give the rules of play. These are the rest.
 - The other refusals of `say` come before the one for too much talk, and refused messages don't
   count. A return, or a game's start or end, resets no count. A leaver's message is charged to a
   joiner once, however often they rejoin. The counts go when the bench does.
-- While over 32 KB is waiting for someone else at the bench, in the server or on the network, `say`
-  gets `No: bob is too far behind to hear that. Try again in a few seconds.`, and nobody hears it.
+- What's waiting for someone who may miss talk is counted in the server and on the network. Whether
+  they've been told goes with their connection, so after a return by key they may be told again.
 - Names and commands ignore case. A player's or a bench's name is 1 to 12 ASCII letters or digits,
   and no two players have the same one. A direction can be given by its first letter.
 - Every refusal begins with `No:`. `benches` lists the first 50 by name, and counts the rest.

@@ -65,8 +65,9 @@ You may say five messages at a bench in any ten seconds, and a further one is re
 join, you're also charged with the messages, in those ten seconds, of everyone who has already left
 that bench.
 
-While someone else at the bench is far behind in reading, `say` is refused and names them, so that
-a flood of talk can't get them disconnected.
+While over 32 KB is waiting for you to read, you miss what others say, and it's never sent later.
+You're told `You're too far behind, and are missing some talk.`, and not again until you've heard
+someone else's message. You always hear your own.
 
 ## Playing the computer
 Between games, `add easy` or `add hard` seats a computer player at your bench, and `remove hard-1`

@@ -1266,3 +1266,12 @@ test "someone who's far behind misses talk, is told so once, and silences nobody
     }
   })
 }
+
+test "someone who has read a burst of answers misses no talk, however the burst ended"
+    with scenarios {
+  with_server(() => {
+    gather("oak", ["ann", "bob"])
+    _ = send("bob", "{"rules\n".repeat(each(30, 200))}{each("", "\n", "loo")}")
+    say("ann", "hi", heard_by: "bob")
+  })
+}

@@ -35,7 +35,7 @@ pub fn handle_connection(edit connection: listener.Connection, limit: Headcount)
   var last_heard = Clock.monotonic(), typed = List<u8>()
   loop {
     outbox = shared_state.change(Shared, (shop, _) => shop.take_outbox(session))
-    connection.send(outbox.text)
+    deliver(edit connection, session, outbox.text)
     if outbox.is_last { return }
     connection.mark_idle()
     if not wait_for_input(edit connection, session, last_heard) { continue }
@@ -49,6 +49,16 @@ pub fn handle_connection(edit connection: listener.Connection, limit: Headcount)
 
     // A burst of lines mustn't hold up other connections.
     if connection.buffered_size() > 0 { _ = tasks.sleep(0s) }
+  }
+}
+
+// The listener holds text back while more commands are waiting, and later writes it all together.
+fn deliver(edit connection: listener.Connection, session: Session, text: Str) {
+  written_before = Net.bytes_written(connection.socket)
+  connection.send(text)
+  if connection.buffered_size() == 0 { connection.flush() }
+  if Net.bytes_written(connection.socket) > written_before {
+    shared_state.change(Shared, (shop, _) => shop.note_written(session))
   }
 }
 

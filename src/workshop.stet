@@ -17,8 +17,9 @@ import ./strategy { Level }
 // A player who falls further behind than this is disconnected.
 const max_outbox_size = 64 << 10
 
-// Talk is refused while more than this is waiting for a hearer, which leaves room for other news.
+// A player misses talk while more than this is waiting for them, which leaves room for other news.
 const max_backlog_for_talk = 32 << 10
+const missed_talk_notice = "You're too far behind, and are missing some talk."
 
 // Each arrival is news for a whole bench, so without this a stranger could fill those outboxes.
 const arrival_limit = rate_limit.WindowLimit { n: 10, per: 10s }
@@ -34,7 +35,12 @@ const computer_moves_per_batch = 50
 pub shared port Shared = SharedState<Workshop>
 
 // What a player has yet to be sent. If `is_last` is set, their connection ends after that.
-pub data Outbox { text: Text = "", is_last: Bool = false }
+pub data Outbox {
+  text: Text = "",
+  is_last: Bool = false,
+  unwritten: Int = 0,  // the bytes that their connection has taken, but not yet got into its socket
+  is_missing_talk: Bool = false,  // They've been told so, and have heard nobody else since.
+}
 
 // Names are used again, but this never is.
 type SessionId = Int
@@ -42,7 +48,7 @@ type SessionId = Int
 // One connection, from when its player has given their name.
 pub type Session { name: Text, id: SessionId }
 
-// How many bytes have left each of these outboxes, but are still on their way.
+// How many bytes each of these sessions' sockets has yet to deliver.
 pub type InTransit = Map<SessionId, Int>
 
 // Only a player whose robot is working in a game can be away. `timeouts` counts their turns that
@@ -297,38 +303,62 @@ fn Workshop.say(
     @outboxes.get(id) == (old @outboxes).get(id) or (old self).is_seated_with(id, name)
   }
 
-  // Unless their connection is ending, they get the message under the speaker's name.
+  // Unless their connection is ending, they get the message under the speaker's name, or are told
+  // that they missed it.
   claim every id: SessionId {
     if @outboxes.get(id) is some(outbox) and (old @outboxes).get(id) != outbox {
-      outbox.is_last or outbox.text.ends_with("{name} says: {message}\n")
+      outbox.is_last
+        or outbox.text.ends_with("{name} says: {message}\n")
+        or outbox.text.ends_with("{missed_talk_notice}\n")
     }
   }
 
   bench_name = @bench_of(name)
-  for hearer in @benches.at(bench_name).people() {
-    if hearer != name and @is_far_behind(hearer, in_transit) {
-      fail Refused { reason: "{hearer} is too far behind to hear that. Try again in a few seconds" }
-    }
-  }
-
   var talk = @benches.at(bench_name).talk
   if not talk.try_say(name, now) {
     fail Refused { reason: "too much talk. Try again in a few seconds" }
   }
 
   @benches.at_to_edit(bench_name).talk = talk
-  @announce(edit tx, bench_name, "{name} says: {message}")
+  line = "{name} says: {message}"
+  spec before = self
+  for hearer in @benches.at(bench_name).people() {
+    invariant every id: SessionId {
+      @outboxes.get(id) == before.outboxes.get(id)
+        or (before.is_seated_with(id, name)
+          and @outboxes.get(id) is some(outbox)
+          and outbox.ends_with_talk(line))
+    }
+
+    :connected(id) = @players.at(hearer).presence else continue
+    if hearer == name {
+      @post(edit tx, id, line)
+    } else {
+      @post_talk(edit tx, id, line, in_transit.get(id) else 0)
+    }
+  }
+}
+
+// Someone who's far behind misses it, and is told so the first time.
+fn Workshop.post_talk(edit self, edit tx: Tx, id: SessionId, line: Str, in_transit: Int) {
+  edit outbox = @outboxes.at_to_edit(id)
+  is_far_behind = outbox.text.size + outbox.unwritten + in_transit > max_backlog_for_talk
+  was_told = replace(edit outbox.is_missing_talk, is_far_behind)
+  if not is_far_behind {
+    @post(edit tx, id, line)
+  } else if not was_told {
+    @post(edit tx, id, missed_talk_notice)
+  }
+}
+
+spec fn Outbox.ends_with_talk(self, line: Str) -> Bool {
+  @is_last or @text.ends_with("{line}\n") or @text.ends_with("{missed_talk_notice}\n")
 }
 
 spec fn Workshop.is_seated_with(self, id: SessionId, name: Str) -> Bool {
   @players.get(name)?.bench is some(bench_name)
     and @benches.get(bench_name) is some(bench)
     and any seated in bench.players { @players.get(seated)?.presence == :connected(id) }
-}
-
-fn Workshop.is_far_behind(self, name: Str, in_transit: InTransit) -> Bool {
-  :connected(id) = @players.at(name).presence else return false
-  @outboxes.at(id).text.size + (in_transit.get(id) else 0) > max_backlog_for_talk
 }
 
 // A socket accepts megabytes before its outbox starts to fill, and by then a slow reader's writes
@@ -689,7 +719,15 @@ pub fn output_for(session: Session) -> tasks.Notify { output_added.derive(sessio
 pub fn Workshop.has_output(self, session: Session) -> Bool { @outboxes.at(session.id).text != "" }
 
 pub fn Workshop.take_outbox(edit self, session: Session) -> Outbox {
-  replace(edit @outboxes.at_to_edit(session.id), Outbox {})
+  edit outbox = @outboxes.at_to_edit(session.id)
+  outbox.unwritten += outbox.text.size
+  text = replace(edit outbox.text, "")
+  Outbox { ..outbox, text }
+}
+
+// All that has been taken from this session's outbox is now in its socket.
+pub fn Workshop.note_written(edit self, session: Session) {
+  @outboxes.at_to_edit(session.id).unwritten = 0
 }
 
 pub fn Workshop.refuse(edit self, edit tx: Tx, session: Session, refused: Refused) {

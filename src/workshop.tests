@@ -25,7 +25,9 @@ fn run_line(name: Str, line: Str) {
 
 fn heard_by(name: Str) -> Text {
   session = session_of(name)
-  shared_state.change(Shared, (shop, _) => shop.take_outbox(session)).text
+  text = shared_state.change(Shared, (shop, _) => shop.take_outbox(session)).text
+  shared_state.change(Shared, (shop, _) => shop.note_written(session))
+  text
 }
 
 fn gather(names: [Str]) {
@@ -502,21 +504,40 @@ test "whatever people do, a game is always waiting for a clock or for the comput
   }
 }
 
-test "talk is refused just while over 32 KB is waiting for someone else at the bench"
+test "someone misses others' talk just while over 32 KB is waiting for them, wherever it waits"
     with Shared = new(3m) {
   gather(["ann", "bob", "cy"])
   for name in ["ann", "bob", "cy"] { _ = heard_by(name) }
+  ann = session_of("ann")
+  cy = session_of("cy")
+  notice = "You're too far behind, and are missing some talk.\n"
 
-  // With its line ending, this is exactly 32 KB.
-  backlog = "x".repeat(32 * 1024 - 1)
-  shared_state.change(Shared, (shop, tx) => shop.tell(edit tx, "cy", backlog))
-  run_line("ann", "say one")
-  expect refusal_of("ann", "say two")
-    == Refused { reason: "cy is too far behind to hear that. Try again in a few seconds" }
-  run_line("cy", "say three")
-  expect heard_by("cy") == "{backlog}\nann says: one\ncy says: three\n"
-  run_line("ann", "say four")
-  expect heard_by("bob") == "ann says: one\ncy says: three\nann says: four\n"
+  // With their line endings, these and the 2 KB in transit come to 32 KB, or a byte more.
+  excess = each(0, 1)
+  backlog = "x".repeat(15 * 1024 - 1)
+  shared_state.change(Shared, (shop, tx) => {
+    shop.tell(edit tx, "cy", backlog)
+    _ = shop.take_outbox(cy)
+    shop.tell(edit tx, "cy", backlog)
+    shop.run(edit tx, ann, command.parse("say one"), Map.of_pairs([(cy.id, 2048 + excess)]))
+  })
+
+  expect heard_by("cy") == "{backlog}\n{if excess == 0 { "ann says: one\n" } else { notice }}"
+  expect heard_by("bob") == "ann says: one\n"
+}
+
+test "someone who's far behind hears their own talk, which doesn't get them told again"
+    with Shared = new(3m) {
+  gather(["ann", "cy"])
+  _ = heard_by("cy")
+  backlog = "x".repeat(32 * 1024)
+  for notice in ["You're too far behind, and are missing some talk.\n", ""] {
+    shared_state.change(Shared, (shop, tx) => shop.tell(edit tx, "cy", backlog))
+    for name in ["ann", "cy", "ann"] { run_line(name, "say hi") }
+    expect heard_by("cy") == "{backlog}\n{notice}cy says: hi\n"
+    run_line("cy", "say What?")
+    expect heard_by("cy") == "cy says: What?\n"
+  }
 }
 
 // One person's time at the bench, in a model of the pace of talk. `joined` and `left` count steps.

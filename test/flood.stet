@@ -1,8 +1,10 @@
 // A rival talks without pause to a player who's slow to read. Real sockets hold megabytes, and that
 // much mustn't pile up for her: her move would wait behind it, and then she'd be disconnected.
+// What they do hold has to count toward being too far behind to hear talk.
 import exec
 import net
 import settings
+import tasks
 import server/listener { Connection }
 
 const bursts = 500
@@ -63,5 +65,11 @@ fn main() {
   }
 
   if next_line(edit vi) != "vi passes." { panic("vi heard a message that was refused") }
+
+  // She stops reading again, and asks for far more than her own system accepts for her.
+  vi.send("rules\n".repeat(200))
+  _ = tasks.sleep(10s)  // By then eve may talk again.
+  ask(edit eve, "say Hello?\n", "eve says: Hello?")
+  ask(edit vi, "", "You're too far behind, and are missing some talk.")
   if exec.stop(server, :term, 10s) is not :exited(0) { panic("the server didn't stop cleanly") }
 }
