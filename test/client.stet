@@ -14,6 +14,10 @@ pub fn start_server(port: net.Port, memory: Setting, turn_time: Duration) -> exe
   server
 }
 
+pub fn stop_server(server: exec.Child) {
+  if exec.stop(server, :term, 10s) is not :exited(0) { panic("the server didn't stop cleanly") }
+}
+
 pub type Client { pub readonly socket: net.Conn, connection: Connection }
 
 pub fn Client.new(port: net.Port) -> Client {

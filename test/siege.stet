@@ -2,7 +2,6 @@
 // is turned away, and then tries to use still more memory. bob's key has to work at his first try,
 // turns have to go on timing out, and ann, who is partway through a line, has to stay connected.
 // Each tactic is tried on a server of its own.
-import exec
 import io
 import net
 import settings
@@ -100,7 +99,7 @@ fn withstand(tactic: Tactic, port: net.Port) {
   }
 
   crowd.clear()
-  if exec.stop(server, :term, 10s) is not :exited(0) { panic("the server didn't stop cleanly") }
+  client.stop_server(server)
   for line in io.read("./{port}.log").utf8_lossy().lines() {
     if line.contains("couldn't") or line.contains("task stopped") { panic("{tactic}: {line}") }
   }
