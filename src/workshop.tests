@@ -595,3 +595,22 @@ test "whoever comes and goes, talk agrees with a model, and my rivals get 15 mes
     for other in names { _ = heard_by(other) }
   }
 }
+
+// A connection's task has a limit too, and is ended if it goes over.
+test "no command needs more memory because of other people's benches" with Shared = new(3m) {
+  set_time_limit(120s)
+  for n in reverse 0..30_000 {
+    connect("p{n}")
+    run_line("p{n}", "join b{n}")
+  }
+
+  gather(["ann", "bob"])
+  for entry in command.help.lines().filter(entry => entry.contains("   ")) {
+    line = entry.cut_text("   ").0
+    tasks.isolated(limits: tasks.Limits { memory: 512 << 10 }, () => {
+      _ = refusal_of("ann", line)
+    }) catch tasks.StopReport(report) {
+      panic("{line} was stopped: {report}")
+    }
+  }
+}
