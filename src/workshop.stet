@@ -402,17 +402,23 @@ fn seat_of(state: Game, name: Str) -> Size {
 }
 
 fn Workshop.list_benches(self) -> Text {
-  names = @benches.keys().sorted()
-  if names.is_empty() {
+  if @benches.is_empty() {
     return "There are no benches yet. Type join NAME to set one up."
   }
 
-  var lines = names.first_items(max_benches_listed).map(name => {
+  // A list of all the names could be over a connection's memory limit.
+  var names = List<Text>()
+  @benches.each((name, _) => if names.size < max_benches_listed or name < names[names.size - 1] {
+    names.insert(names.partition_point(listed => listed < name), name)
+    names.truncate(max_benches_listed)
+  })
+
+  var lines = names.map(name => {
     bench = @benches.at(name)
     "{name}: {bench.players.join(", ")}{if bench.game is none { "" } else { " (playing)" }}"
   })
 
-  if names.size > lines.size { lines.push("and {names.size - lines.size} more") }
+  if @benches.size() > lines.size { lines.push("and {@benches.size() - lines.size} more") }
   lines.join("\n")
 }
 

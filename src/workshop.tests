@@ -607,10 +607,9 @@ test "no command needs more memory because of other people's benches" with Share
   gather(["ann", "bob"])
   for entry in command.help.lines().filter(entry => entry.contains("   ")) {
     line = entry.cut_text("   ").0
-    tasks.isolated(limits: tasks.Limits { memory: 512 << 10 }, () => {
-      _ = refusal_of("ann", line)
-    }) catch tasks.StopReport(report) {
-      panic("{line} was stopped: {report}")
-    }
+    _ = heard_by("ann")
+    limits = tasks.Limits { memory: 512 << 10 }
+    refusal = tasks.isolated(limits: limits, () => refusal_of("ann", line))
+    expect refusal is not none or heard_by("ann") != ""
   }
 }
