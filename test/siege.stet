@@ -105,7 +105,28 @@ fn withstand(tactic: Tactic, port: net.Port) {
   }
 }
 
+// The room that's kept against all this has to leave enough for ordinary play.
+fn hold_200_games(port: net.Port) {
+  server = client.start_server(port, "256M", 1h)
+  var players = List<Client>()
+  for n in 0..200 {
+    var first = Client.new(port), second = Client.new(port)
+    first.ask("a{n}\njoin a{n}\n", "Wait")
+    second.ask("b{n}\njoin a{n}\nstart\n", "The game begins")
+    players.push(first)
+    players.push(second)
+  }
+
+  for edit player in players {
+    player.ask("", "Your turn")
+    player.ask("pass\n", "It's")
+  }
+
+  client.stop_server(server)
+}
+
 fn main() {
   port = settings.port("PORT") else panic("PORT isn't set")
+  hold_200_games(port)
   tasks.each_index(Tactic.all.size, n => withstand(Tactic.all[n], net.Port(Int(port) + n)))
 }
