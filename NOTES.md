@@ -1,5 +1,11 @@
 # Notes
 
+## Questions for the owner
+- Must a key work while a stranger holds every connection? New names leave four free, but the
+  stranger can take those too, by returning to their own abandoned games or by staying at the name
+  prompt. Keeping one for each player who's away would allow far fewer games, and the 230,000
+  abandoned ones in the ticket wouldn't fit.
+
 ## Rules that must always hold
 1. I get a part or a prize only when my arm's segments end exactly on its square.
 2. No arm ever crosses another.
@@ -16,7 +22,7 @@
     gets stuck on its turn.
 12. If I type a hint's command before anything else changes, it's accepted.
 13. However often someone asks for hints or plays the computer at another bench, my commands are
-    still answered within a second.
+    still answered within a second, unless thousands of connections ask without pause.
 14. Only the people at my bench hear what I say, and always under my name.
 15. Talk never changes a game or its clock.
 16. Filling the server's memory never stops my key or my game's clock.

@@ -105,6 +105,13 @@ Anyone who has the key can take your robot, so keep it to yourself. It works unt
 game ends. `leave` and `quit` are final, and so is disconnecting once your robot is out. You also
 leave if your arm wears out, or the game ends, while you're away.
 
+## Limits
+- A `say` line of over 256 bytes is refused as too long, even if it's mostly spaces.
+- A screen may wrap a long message into a row that looks like someone else's.
+- Answers can take over a second when thousands of connections ask for hints or plans without pause.
+- A key needs a free connection. New names can't take the last four, but someone who holds all the
+  others can, by keys of their own or by staying at the name prompt.
+
 ## What's proved
 Every proof here stops short of the connection. Reading what you type, crediting it to you and your
 robot, putting the result into words and sending them to the right person are only tested. No proof
@@ -146,9 +153,13 @@ These are about keeping a seat:
 
 These are about talk:
 - A `say` changes no game, no clock and no player.
+- At a bench, a proper message is refused exactly when five from the last ten seconds count against
+  its speaker, however far behind anyone is. Counting someone else's message, join or departure
+  never changes your count. What you're charged with as you join, and that counts last through games
+  and returns, are only tested.
 - Only people at the speaker's bench hear a message, and nobody hears one that's refused.
-- Whoever hears a message gets it under the speaker's name. That everyone at the bench does hear it,
-  with nothing put in front, is only tested.
+- Whoever is sent something for a message gets it under the speaker's name, or is told that they're
+  missing talk. Who gets which, and that nothing is put in front, are only tested.
 
 ## What's only tested
 - The words: reading commands, the drawing, and the lists as they're printed, including which arm
@@ -163,10 +174,14 @@ These are about talk:
   working, and when a player who's away has to leave. Generated games of drops, returns and timeouts
   are compared with a separate model of the seats.
 - That strangers can't get you disconnected: the limits on joins and returns, and how much news
-  they can cause. test/abandon.stet fills the built server's memory with abandoned games.
-- Which messages are accepted, and that everyone at the bench hears each one once, in order, with
-  nothing more. That a flood of talk doesn't get a slow reader disconnected: test/flood.stet checks
-  how much can pile up for one on real sockets.
+  they can cause, and that news reaches you partway through any line. test/benches.stet types
+  `benches` after 230,000 games have been abandoned.
+- That filling the memory stops no key and no clock. The sizes in src/capacity.stet are estimates
+  from measuring. test/abandon.stet and test/siege.stet attack the built server at 256 MB.
+- Which messages are proper, and that everyone at the bench who isn't far behind hears each one
+  once, in order, with nothing more. Generated talk, joins and departures are compared with a
+  separate model of the counts, and your rivals never get more than 15 messages in ten seconds.
+  test/flood.stet checks how much can pile up for a slow reader on real sockets.
 - How well the computer plays, and that it goes only by what's drawn. That a hint's words are those
   of its move and are never out of date: throughout generated games, each is typed back in.
 - Seating computer players, that nobody can move for one, and that each of their turns gets played,
