@@ -67,10 +67,10 @@ fn attack(tactic: Tactic, port: net.Port, edit crowd: List<Client>, keys: [Text]
 
 fn withstand(tactic: Tactic, port: net.Port) {
   server = client.start_server(port, "256M", turn_time)
-  var ann = Client.new(port), bob = Client.new(port)
+  var ann = Client.new(port), bob = Client.new(port), cy = Client.new(port)
   ann.ask("ann\njoin oak\n", "Wait")
   bob_key = bob.await_key("bob\njoin oak\nstart\n")
-  cy_key = Client.new(port).await_key("cy\njoin elm\nadd easy\nstart\n")
+  cy_key = cy.await_key("cy\njoin elm\nadd easy\nstart\n")
   first_turns_end = Clock.monotonic() + turn_time
   ann.push("loo")
 
@@ -85,6 +85,7 @@ fn withstand(tactic: Tactic, port: net.Port) {
   }
 
   attack(tactic, port, edit crowd, keys)
+  Net.close(cy.socket)
   _ = tasks.sleep(max(first_turns_end - Clock.monotonic(), 0s) + 3s)
   ann.ask("", "ann has run out of time.")
 
