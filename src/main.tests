@@ -3,23 +3,10 @@
 import tasks
 import server/scenarios { checkpoint, close, send_sigterm, wait, write_bytes, write_bytes_until }
 import ./grid { Square }
-
-const welcome = "Welcome to Build Your Next Arm. What's your robot's name?\n"
-
-fn with_server(scenario: fn()) {
-  scenarios.run(main, settings: ["--listen", "127.0.0.1:8090"], scenario)
-}
-
-// Sends text on the named connection, which stays open, and returns what arrives within a second.
-fn send(connection: Str, text: Str) -> Text {
-  write_bytes(connection, text, 1s).bytes().utf8_lossy()
-}
-
-fn receive(connection: Str) -> Text { send(connection, "") }
-
-// Connects a player, on a connection that has the same name.
-fn enter(name: Str) {
-  expect send(name, "{name}\n").starts_with("{welcome}Hello, {name}.")
+import ./scenes/steps {
+  ann_times_out, ann_to_move, begin, begin_with_keys, bob_to_move, enter, gather, key_in,
+  listed_squares, pass_until_last_turn, pass_until_worn_out, play_whole_game, quit, receive, send,
+  take_one, too_many, wait_out_turn, welcome, with_server, with_turn_time,
 }
 
 test "a name is held until its connection ends" with scenarios {
@@ -71,16 +58,6 @@ test "a shutdown doesn't wait for an idle player" with scenarios {
   })
 }
 
-// Brings these players to a bench, and reads all that they've been sent.
-fn gather(bench: Str, names: [Str]) {
-  for name in names {
-    enter(name)
-    _ = send(name, "join {bench}\n")
-  }
-
-  for name in names { _ = receive(name) }
-}
-
 test "players hear who comes and goes at their own bench" with scenarios {
   with_server(() => {
     gather("oak", ["ann"])
@@ -126,25 +103,12 @@ test "a game needs two players, and then takes no more" with scenarios {
     expect seen_by_bob.starts_with("The game begins. You have 180s for each turn.\n     a   b   c")
     expect seen_by_bob.ends_with("It's ann's turn.\n")
     seen_by_ann = receive("ann")
-    expect seen_by_ann.contains("In reach")
-      and seen_by_ann.ends_with("Your turn, ann: take, plan, fit or pass.\n")
+    expect seen_by_ann.contains("In reach") and seen_by_ann.ends_with(ann_to_move)
     expect send("ann", "start\n") == "No: the game has already started.\n"
     enter("cy")
     expect send("cy", "benches\n") == "oak: ann, bob (playing)\n"
     expect send("cy", "join oak\n") == "No: that bench is in the middle of a game.\n"
   })
-}
-
-// Starts a game in which the first of these players moves first, and reads all that they're sent.
-fn begin(names: [Str]) {
-  gather("oak", names)
-  _ = send(names[0], "start\n")
-  for name in names { _ = receive(name) }
-}
-
-fn quit(name: Str) {
-  expect send(name, "quit\n").ends_with("Goodbye.\n")
-  close(name)
 }
 
 test "a game goes on without a player who quits, and their name doesn't get the robot"
@@ -155,20 +119,13 @@ test "a game goes on without a player who quits, and their name doesn't get the 
     expect receive("bob") == "cy leaves bench oak.\n"
     quit("ann")
     seen = receive("bob")
-    expect seen.contains("A ann: 0 points, out of the game")
-      and seen.ends_with("Your turn, bob: take, plan, fit or pass.\n")
+    expect seen.contains("A ann: 0 points, out of the game") and seen.ends_with(bob_to_move)
     enter("ann")
     expect send("ann", "join oak\n") == "No: that bench is in the middle of a game.\n"
     _ = send("bob", "leave\n")
     expect send("ann", "join oak\n")
       == "ann joins bench oak. Here now: ann.\nWait for another player, or type add easy or add hard.\n"
   })
-}
-
-// Returns the squares in the last list of what's in reach.
-fn listed_squares(screen: Str) -> List<Text> {
-  listing = screen.split_text("In reach").last() else panic("there's no text")
-  listing.words().filter(word => Square.parse(word) is not none).map(word => Text(word))
 }
 
 test "everyone at the bench hears of a move, and only the mover of a refusal" with scenarios {
@@ -181,9 +138,7 @@ test "everyone at the bench hears of a move, and only the mover of a refusal" wi
     expect heard[0].ends_with("takes the gripper at {square}.")
     expect heard[1..] == ["It's bob's turn."]
     seen = receive("bob")
-    expect seen.starts_with(heard[0])
-      and seen.contains("tray G")
-      and seen.ends_with("Your turn, bob: take, plan, fit or pass.\n")
+    expect seen.starts_with(heard[0]) and seen.contains("tray G") and seen.ends_with(bob_to_move)
   })
 }
 
@@ -203,13 +158,7 @@ test "moves that arrive at once are made one at a time, and in turn" with scenar
 test "a game ends, and the next begins with another player" with scenarios {
   with_server(() => {
     begin(["ann", "bob"])
-    for _ in 0..8 {
-      _ = send("ann", "pass\n")
-      _ = send("bob", "pass\n")
-    }
-
-    // The order has changed with the shift.
-    for name in ["bob", "ann", "bob"] { _ = send(name, "pass\n") }
+    pass_until_worn_out("ann", "bob")
     expect send("ann", "pass\n").ends_with("Nobody won a prize. Type start to play again.\n")
     expect send("ann", "start\n").ends_with("It's bob's turn.\n")
   })
@@ -239,21 +188,12 @@ test "a robot passes when its time is up, and talking doesn't buy more" with sce
     quit("cy")
     expect receive("ann") == "cy leaves bench oak.\n"
     wait(10s)
-    expect receive("ann") == "ann has run out of time.\nann passes.\nIt's bob's turn.\n"
+    expect receive("ann") == "{ann_times_out}It's bob's turn.\n"
 
     // The next player gets a whole turn.
     wait(160s)
-    expect send("bob", "pass\n")
-      .ends_with("Your turn, bob: take, plan, fit or pass.\nbob passes.\nIt's ann's turn.\n")
+    expect send("bob", "pass\n").ends_with("{bob_to_move}bob passes.\nIt's ann's turn.\n")
   })
-}
-
-// Takes the first part of this kind that's listed for the player.
-fn take_one(name: Str, kind: Str) {
-  screen = send(name, "reach\n")
-  words = screen.cut_last(':').1?.words().list() else panic("there's no list")
-  at = words.find_where(word => word == kind) else panic("no {kind} is in reach")
-  expect send(name, "take {words[at - 1]}\n").contains("{name} sets ")
 }
 
 test "a fitting is news for everyone, and the turn goes on with the time that it had left"
@@ -272,12 +212,12 @@ test "a fitting is news for everyone, and the turn goes on with the time that it
     news = "ann fits a new arm, S G, good for 12 turns.\n"
     seen = send("ann", "fit s g\n")
     expect seen.starts_with(news) and seen.contains("arm S G (12 turns left), tray empty")
-    expect seen.ends_with("Your turn, ann: take, plan, fit or pass.\n")
+    expect seen.ends_with(ann_to_move)
     expect receive("bob") == news
     wait(5s)
     expect receive("ann") == ""
     wait(5s)
-    expect receive("ann") == "ann has run out of time.\nann passes.\nIt's bob's turn.\n"
+    expect receive("ann") == "{ann_times_out}It's bob's turn.\n"
   })
 }
 
@@ -306,13 +246,13 @@ test "each bench has its own game and its own clock" with scenarios {
     at_elm = send("cy", "look\n")
     expect at_oak.lines()[..12] != at_elm.lines()[..12]
     wait(100s)
-    expect receive("ann") == "ann has run out of time.\nann passes.\nIt's bob's turn.\n"
+    expect receive("ann") == "{ann_times_out}It's bob's turn.\n"
     expect send("cy", "look\n") == at_elm
   })
 }
 
 test "a game that nobody plays comes to an end" with scenarios {
-  scenarios.run(main, settings: ["--listen", "127.0.0.1:8090", "--turn-time", "2s"], () => {
+  with_turn_time("2s", () => {
     begin(["ann", "bob"])
     wait(70s)
     expect receive("bob").ends_with("Nobody won a prize. Type start to play again.\n")
@@ -384,7 +324,7 @@ test "a player may be silent for an hour and seven turns, whatever they hear" wi
     gather("oak", ["bob"])
     expect receive("ann").starts_with("bob joins")
     wait(1m)
-    expect receive("ann") == "You've been silent for too long. Goodbye.\n"
+    expect receive("ann") == too_silent
     expect receive("bob") == "ann leaves bench oak.\n"
   })
 }
@@ -396,8 +336,6 @@ test "a turn can't be shorter than a second" with scenarios {
     expect since.exit_codes() == [2]
   })
 }
-
-const too_many = "No: too many comings and goings. Try again in a few seconds.\n"
 
 test "a stranger's joins and leaves don't get a waiting player disconnected" with scenarios {
   with_server(() => {
@@ -427,36 +365,6 @@ test "a bench accepts ten joins in ten seconds, from everyone together" with sce
 
 const too_silent = "You've been silent for too long. Goodbye.\n"
 
-// Collects two small arms and fits each in time, so that the robot lasts the whole game.
-fn play_to_last(name: Str, round: Int) {
-  if round <= 4 {
-    return take_one(name, if round % 2 == 1 { "gripper" } else { "slider" })
-  }
-
-  if round % 10 == 0 {
-    expect send(name, "fit s g\n").contains("{name} fits a new arm")
-  }
-
-  expect send(name, "pass\n").contains("{name} passes.")
-}
-
-// Plays 24 rounds, in which ann only passes and so is out after the tenth. She sits between the
-// others, so they can't get in each other's way. `before_move` is called for each of their turns.
-fn play_whole_game(before_move: fn(Str, Int)) {
-  begin(["bob", "ann", "cy"])
-  for round in 1..=24 {
-    order = if 8 < round <= 16 { ["cy", "ann", "bob"] } else { ["bob", "ann", "cy"] }
-    for name in order {
-      if name != "ann" {
-        before_move(name, round)
-        play_to_last(name, round)
-      } else if round <= 10 {
-        _ = send("ann", "pass\n")
-      }
-    }
-  }
-}
-
 test "a silent watcher sees the end of a slow game, and then has the usual time" with scenarios {
   with_server(() => {
     play_whole_game((_, round) => if round >= 10 { wait(175s) })
@@ -472,6 +380,7 @@ test "a silent watcher sees the end of a slow game, and then has the usual time"
 }
 
 type Minutes = Int where 0 <= it <= 80
+
 type Rivals = Int where 1 <= it <= 3
 
 // How ann behaves around a game in which she never makes a move.
@@ -544,25 +453,12 @@ test "a player who's away at the end is in the scores, but not in the rematch" w
 test "a player whose robot is out leaves by disconnecting" with scenarios {
   with_server(() => {
     begin(["ann", "bob"])
-    for _ in 0..8 {
-      for name in ["ann", "bob"] { _ = send(name, "pass\n") }
-    }
-
-    for name in ["bob", "ann", "bob"] { _ = send(name, "pass\n") }
+    pass_until_worn_out("ann", "bob")
     expect receive("ann").contains("bob's arm has worn out.")
     close("bob")
     expect receive("ann") == "bob leaves bench oak.\n"
     enter("bob")
   })
-}
-
-const ann_times_out = "ann has run out of time.\nann passes.\n"
-
-// Lets ann's turn run out, and returns what bob hears.
-fn wait_out_turn() -> Text {
-  _ = receive("bob")
-  wait(181s)
-  receive("bob")
 }
 
 test "a player who's away leaves at their second timeout, and their name is free" with scenarios {
@@ -583,11 +479,7 @@ test "a player who's away leaves at their second timeout, and their name is free
 test "a player whose arm wears out while they're away leaves" with scenarios {
   with_server(() => {
     begin(["bob", "ann"])
-    for _ in 0..8 {
-      for name in ["bob", "ann"] { _ = send(name, "pass\n") }
-    }
-
-    for name in ["ann", "bob"] { _ = send(name, "pass\n") }
+    pass_until_last_turn("bob", "ann")
     close("ann")
     expect wait_out_turn()
       .starts_with("{ann_times_out}ann's arm has worn out.\nann leaves bench oak.\n")
@@ -612,17 +504,6 @@ test "a game goes on with everyone away, until the last of them has left" with s
 
 const mismatch = "No: that name and key don't match. Try another.\n"
 
-fn key_in(screen: Str, name: Str) -> Text {
-  reminder = "If you're cut off, connect again and give your name as: {name} "
-  Text(screen.lines().filter_map(line => line.strip_prefix(reminder)).last() else panic("no key"))
-}
-
-// Starts a game for ann and bob, and returns their keys.
-fn begin_with_keys() -> (Text, Text) {
-  gather("oak", ["ann", "bob"])
-  (key_in(send("ann", "start\n"), "ann"), key_in(receive("bob"), "bob"))
-}
-
 test "only a player's own key brings them back, to the robot as they left it" with scenarios {
   with_server(() => {
     gather("oak", ["ann", "bob"])
@@ -646,14 +527,13 @@ test "only a player's own key brings them back, to the robot as they left it" wi
 }
 
 test "a player who returns on their own turn has only the time that was left" with scenarios {
-  scenarios.run(main, settings: ["--listen", "127.0.0.1:8090", "--turn-time", "10s"], () => {
+  with_turn_time("10s", () => {
     (ann_key, _) = begin_with_keys()
     picture = send("ann", "look\n")
     list = send("ann", "reach\n")
     expect write_bytes("ann", "x".repeat(300), 1s).is_closed()
     wait(5500ms)
-    expect send("new", "ann {ann_key}\n")
-      == "{welcome}ann is back.\n{picture}{list}Your turn, ann: take, plan, fit or pass.\n"
+    expect send("new", "ann {ann_key}\n") == "{welcome}ann is back.\n{picture}{list}{ann_to_move}"
     wait(2500ms)
     expect receive("new") == ""
     wait(1500ms)
@@ -682,7 +562,7 @@ test "a return restarts the count of timeouts, and a key stops working at the la
 test "a key takes the robot from a connection that's still open" with scenarios {
   with_server(() => {
     (ann_key, _) = begin_with_keys()
-    expect send("new", "ann {ann_key}\n").ends_with("Your turn, ann: take, plan, fit or pass.\n")
+    expect send("new", "ann {ann_key}\n").ends_with(ann_to_move)
     reply = write_bytes("ann", "pass\n", 1s)
     expect reply.bytes() == "You've connected from somewhere else. Goodbye.\n"
     expect reply.is_closed()
@@ -792,8 +672,6 @@ test "a hint is for the mover alone, changes nothing, and buys no time" with sce
     }
   })
 }
-
-const ann_to_move = "Your turn, ann: take, plan, fit or pass.\n"
 
 test "someone who's alone can play the computer, which plays on and then goes first"
     with scenarios {
@@ -997,6 +875,7 @@ test "a message keeps its capitals and inner spaces, and is never a command" wit
 }
 
 const no_message = "No: type say and a message.\n"
+
 const bad_message = "No: a message is up to 200 plain letters, digits, spaces or punctuation.\n"
 
 test "a message is 1 to 200 plain characters, even away from a bench" with scenarios {
@@ -1068,11 +947,7 @@ test "talk isn't a join" with scenarios {
 test "a player whose robot is out can still talk and hear" with scenarios {
   with_server(() => {
     begin(["bob", "ann"])
-    for _ in 0..8 {
-      for name in ["bob", "ann"] { _ = send(name, "pass\n") }
-    }
-
-    for name in ["ann", "bob", "ann"] { _ = send(name, "pass\n") }
+    pass_until_worn_out("bob", "ann")
     expect receive("bob").contains("ann's arm has worn out.")
     say("ann", "Nice block!", heard_by: "bob")
     say("bob", "Thanks.", heard_by: "ann")
@@ -1149,7 +1024,7 @@ test "news reaches a player who's partway through a long message, and so does a 
     _ = send("ann", "pass\n")
     seen = receive("bob")
     expect seen.starts_with("ann passes.\n     a   b") and seen.contains("In reach")
-    expect seen.ends_with("Your turn, bob: take, plan, fit or pass.\n")
+    expect seen.ends_with(bob_to_move)
     expect send("bob", " pass\n") == bad_message
     expect send("ann", "pass\n") == "No: it isn't your turn.\n"
 
@@ -1162,6 +1037,7 @@ test "news reaches a player who's partway through a long message, and so does a 
 }
 
 type Padding = Int where 0 <= it <= 600
+
 type Pieces = List<u8> where it.size <= 8
 
 // A line, and the sizes of the pieces in which all but its last byte may arrive.
@@ -1196,6 +1072,7 @@ test "however a line is typed, news arrives at once, and the line gets its one a
 }
 
 const too_much_talk = "No: too much talk. Try again in a few seconds.\n"
+
 const five_messages = "say 1\nsay 2\nsay 3\nsay 4\nsay 5\n"
 
 fn five_heard_from(name: Str) -> Text { five_messages.replace("say", "{name} says:") }
@@ -1245,7 +1122,7 @@ test "after a minute's flood of talk, a slow reader sees their turn within ten s
 
     _ = send("ann", "pass\n")
     turn = receive("bob")
-    expect turn.ends_with("Your turn, bob: take, plan, fit or pass.\n")
+    expect turn.ends_with(bob_to_move)
     expect max(caught_up_at, Clock.monotonic()) + time_per_byte * turn.size - passes_at < 10s
   })
 }
