@@ -4,47 +4,9 @@ import tasks
 import server/scenarios { checkpoint, close, send_sigterm, wait, write_bytes, write_bytes_until }
 import ./grid { Square }
 import ./scenes/steps {
-  ann_times_out, ann_to_move, begin, begin_with_keys, bob_to_move, enter, gather, key_in,
-  listed_squares, pass_until_last_turn, pass_until_worn_out, play_whole_game, quit, receive, send,
-  take_one, too_many, wait_out_turn, welcome, with_server, with_turn_time,
-}
-
-test "a name is held until its connection ends" with scenarios {
-  with_server(() => {
-    enter("ann")
-    expect send("other", "Ann\r\n") == "{welcome}No: that name is taken. Try another.\n"
-    close("ann")
-    expect receive("other") == ""
-    expect send("other", " Ann \r\n").starts_with("Hello, ann.")
-  })
-}
-
-test "a name is a few letters or digits" with scenarios {
-  with_server(() => {
-    expect receive("a") == welcome
-    for name in ["", "two words", "thirteenchars", "bell\u{7}", "zoë"] {
-      expect send("a", "{name}\n") == "No: a name is 1 to 12 letters or digits. Try another.\n"
-    }
-
-    expect send("a", "twelvechars2\n").starts_with("Hello, twelvechars2.")
-  })
-}
-
-test "of the players who ask for one name at once, one gets it" with scenarios {
-  with_server(() => {
-    replies = simulate(only: [], () => tasks.map_index(3, i => send("client-{i}", "ann\n")))
-    expect replies.count(reply => reply.contains("Hello, ann.")) == 1
-    expect replies.count(reply => reply.contains("that name is taken")) == 2
-  })
-}
-
-test "quit ends the connection" with scenarios {
-  with_server(() => {
-    enter("ann")
-    reply = write_bytes("ann", "quit\n", 1s)
-    expect reply.bytes() == "Goodbye.\n"
-    expect reply.is_closed()
-  })
+  ann_times_out, ann_to_move, bad_message, begin, begin_with_keys, bob_to_move, enter, gather,
+  key_in, listed_squares, pass_until_last_turn, pass_until_worn_out, play_whole_game, quit, receive,
+  say, send, take_one, too_many, wait_out_turn, welcome, with_server, with_turn_time,
 }
 
 test "a shutdown doesn't wait for an idle player" with scenarios {
@@ -79,17 +41,6 @@ test "of the players who join a bench at once, four get in" with scenarios {
     replies = simulate(only: [], () => tasks.map_index(6, i => send("p{i}", "p{i}\njoin oak\n")))
     expect replies.count(reply => reply.contains("joins bench oak")) == 4
     expect replies.count(reply => reply.ends_with("No: that bench is full.\n")) == 2
-  })
-}
-
-test "a typing mistake keeps the connection, and an endless line doesn't" with scenarios {
-  with_server(() => {
-    enter("ann")
-    expect send("ann", "\n  \njion oak\n") == "No: that isn't a command. Type help for a list.\n"
-    expect send("ann", "help\n").contains("join NAME")
-    reply = write_bytes("ann", "x".repeat(300), 1s)
-    expect reply.bytes() == "That line was too long. Goodbye.\n"
-    expect reply.is_closed()
   })
 }
 
@@ -293,42 +244,6 @@ test "the rules and the help fit an ordinary terminal" with scenarios {
   })
 }
 
-test "a player who stops reading holds up nobody, and is dropped" with scenarios {
-  with_server(() => {
-    gather("oak", ["deaf", "ann"])
-    var heard = ""
-    for _ in 0..90 {
-      wait(10s)
-      heard.add(send("ann", "leave\njoin oak\n".repeat(10)))
-    }
-
-    expect heard.count("ann joins bench oak.") == 900
-    expect heard.count("deaf leaves bench oak.\n") == 1
-  })
-}
-
-test "a line may have 256 bytes, and no more" with scenarios {
-  with_server(() => {
-    enter("ann")
-    expect send("ann", "{"help".pad_end(256)}\n").contains("join NAME")
-    reply = write_bytes("ann", "{"help".pad_end(257)}\n", 1s)
-    expect reply.bytes() == "That line was too long. Goodbye.\n"
-    expect reply.is_closed()
-  })
-}
-
-test "a player may be silent for an hour and seven turns, whatever they hear" with scenarios {
-  with_server(() => {
-    gather("oak", ["ann"])
-    wait(80m, jumps: 10)
-    gather("oak", ["bob"])
-    expect receive("ann").starts_with("bob joins")
-    wait(1m)
-    expect receive("ann") == too_silent
-    expect receive("bob") == "ann leaves bench oak.\n"
-  })
-}
-
 test "a turn can't be shorter than a second" with scenarios {
   scenarios.run(main, autostart: false, () => {
     since = checkpoint()
@@ -360,64 +275,6 @@ test "a bench accepts ten joins in ten seconds, from everyone together" with sce
     expect send("eve", "join elm\nleave\n").starts_with("eve joins bench elm.")
     wait(10s)
     expect send("eve", "join ash\n").starts_with("eve joins bench ash.")
-  })
-}
-
-const too_silent = "You've been silent for too long. Goodbye.\n"
-
-test "a silent watcher sees the end of a slow game, and then has the usual time" with scenarios {
-  with_server(() => {
-    play_whole_game((_, round) => if round >= 10 { wait(175s) })
-
-    expect receive("ann").ends_with("Type start to play again.\n")
-    for name in ["bob", "cy"] { _ = send(name, "leave\n") }
-    _ = receive("ann")
-    wait(80m)
-    expect receive("ann") == ""
-    wait(1m)
-    expect receive("ann") == too_silent
-  })
-}
-
-type Minutes = Int where 0 <= it <= 80
-
-type Rivals = Int where 1 <= it <= 3
-
-// How ann behaves around a game in which she never makes a move.
-data Silence {
-  before: Minutes,
-  rivals: Rivals,
-  leaves_line_unfinished: Bool,
-  speaks_after: Minutes?,
-}
-
-test "however long a player was silent, their time runs from the game's end" (silence: Silence)
-    with scenarios {
-  set_time_limit(120s)
-  with_server(() => {
-    gather("oak", ["ann"])
-    if silence.leaves_line_unfinished { _ = send("ann", "loo") }
-    wait(1m * silence.before, jumps: 10)
-    rivals = ["bob", "cy", "dee"][..silence.rivals]
-    gather("oak", rivals)
-    _ = send("bob", "start\n")
-    loop {
-      heard = receive("ann")
-      expect not heard.contains("Goodbye")
-      if heard.contains("The game is over") { break }
-      wait(30s)
-    }
-
-    for name in rivals { close(name) }
-    if silence.speaks_after is some(minutes) {
-      wait(1m * minutes, jumps: 10)
-      _ = send("ann", "\n")
-    }
-
-    wait(80m, jumps: 10)
-    expect not receive("ann").contains("Goodbye")
-    wait(70s)
-    expect receive("ann") == too_silent
   })
 }
 
@@ -845,13 +702,6 @@ fn gather_for_talk() {
   enter("dee")
 }
 
-// The speaker and the hearer are each sent the message, and nothing more.
-fn say(speaker: Str, message: Str, heard_by: Str) {
-  heard = "{speaker} says: {message}\n"
-  expect send(speaker, "say {message}\n") == heard
-  expect receive(heard_by) == heard
-}
-
 test "talk is heard by just the people who are at the bench then" with scenarios {
   with_server(() => {
     gather_for_talk()
@@ -876,8 +726,6 @@ test "a message keeps its capitals and inner spaces, and is never a command" wit
 
 const no_message = "No: type say and a message.\n"
 
-const bad_message = "No: a message is up to 200 plain letters, digits, spaces or punctuation.\n"
-
 test "a message is 1 to 200 plain characters, even away from a bench" with scenarios {
   with_server(() => {
     gather_for_talk()
@@ -892,17 +740,6 @@ test "a message is 1 to 200 plain characters, even away from a bench" with scena
 
     expect receive("bob") == ""
     say("ann", "x".repeat(200), heard_by: "bob")
-  })
-}
-
-test "a message that's longer than a line is only refused, and none of it is a command"
-    with scenarios {
-  with_server(() => {
-    begin(["ann", "bob"])
-    expect send("ann", " Say {"x".repeat(each(247, 251, 252, 100_000))}") == ""
-    expect send("ann", " quit\nsay Sorry.\n") == "{bad_message}ann says: Sorry.\n"
-    expect receive("bob") == "ann says: Sorry.\n"
-    expect send("ann", "say{"x".repeat(300)}\n") == "That line was too long. Goodbye.\n"
   })
 }
 
@@ -1012,62 +849,6 @@ test "a flood of talk doesn't get a slow reader disconnected, and they miss noth
     expect receive("vi") == "eve says: {message}\n".repeat(said)
     wait(10s)
     say("eve", "Sorry.", heard_by: "vi")
-  })
-}
-
-test "news reaches a player who's partway through a long message, and so does a takeover"
-    with scenarios {
-  with_server(() => {
-    (_, bob_key) = begin_with_keys()
-    unfinished = "say {"x".repeat(300)}"
-    expect send("bob", unfinished) == ""
-    _ = send("ann", "pass\n")
-    seen = receive("bob")
-    expect seen.starts_with("ann passes.\n     a   b") and seen.contains("In reach")
-    expect seen.ends_with(bob_to_move)
-    expect send("bob", " pass\n") == bad_message
-    expect send("ann", "pass\n") == "No: it isn't your turn.\n"
-
-    expect send("bob", unfinished) == ""
-    expect send("new", "bob {bob_key}\n").contains("bob is back.")
-    reply = write_bytes("bob", "", 1s)
-    expect reply.bytes() == "You've connected from somewhere else. Goodbye.\n"
-    expect reply.is_closed()
-  })
-}
-
-type Padding = Int where 0 <= it <= 600
-
-type Pieces = List<u8> where it.size <= 8
-
-// A line, and the sizes of the pieces in which all but its last byte may arrive.
-data Typing { is_talk: Bool, padding: Padding, has_crlf: Bool, pieces: Pieces }
-
-test "however a line is typed, news arrives at once, and the line gets its one answer" (
-  typing: Typing,
-) with scenarios {
-  set_time_limit(120s)
-  (line, answer) = if not typing.is_talk {
-    ("benches".pad_start(min(typing.padding, 256)), "oak: ann, bob\n")
-  } else if typing.padding < 196 {
-    ("say {"x".repeat(typing.padding)}leave", "bob says: {"x".repeat(typing.padding)}leave\n")
-  } else {
-    ("say {"x".repeat(typing.padding)}leave", bad_message)
-  }
-
-  with_server(() => {
-    gather("oak", ["ann", "bob"])
-    typed = "{line}{if typing.has_crlf { "\r" } else { "" }}"
-    var sent = 0
-    for size in typing.pieces.map(size => Int(size)) + [typed.size] {
-      piece = typed[sent..].first_bytes(size)
-      sent += piece.size
-      expect send("bob", piece) == ""
-      wait(2s)
-      say("ann", "Still there?", heard_by: "bob")
-    }
-
-    expect send("bob", "\nbenches\n") == "{answer}oak: ann, bob\n"
   })
 }
 

@@ -6,6 +6,7 @@ import ../main
 
 pub const welcome = "Welcome to Build Your Next Arm. What's your robot's name?\n"
 pub const too_many = "No: too many comings and goings. Try again in a few seconds.\n"
+pub const bad_message = "No: a message is up to 200 plain letters, digits, spaces or punctuation.\n"
 pub const ann_to_move = "Your turn, ann: take, plan, fit or pass.\n"
 pub const bob_to_move = "Your turn, bob: take, plan, fit or pass.\n"
 pub const ann_times_out = "ann has run out of time.\nann passes.\n"
@@ -62,6 +63,13 @@ pub fn begin_with_keys() -> (Text, Text) {
 pub fn key_in(screen: Str, name: Str) -> Text {
   reminder = "If you're cut off, connect again and give your name as: {name} "
   Text(screen.lines().filter_map(line => line.strip_prefix(reminder)).last() else panic("no key"))
+}
+
+// The speaker and the hearer are each sent the message, and nothing more.
+pub fn say(speaker: Str, message: Str, heard_by: Str) {
+  heard = "{speaker} says: {message}\n"
+  expect send(speaker, "say {message}\n") == heard
+  expect receive(heard_by) == heard
 }
 
 // Returns the squares in the last list of what's in reach.
