@@ -5,6 +5,7 @@ import ../grid { Square }
 import ../main
 
 pub const welcome = "Welcome to Build Your Next Arm. What's your robot's name?\n"
+pub const mismatch = "No: that name and key don't match. Try another.\n"
 pub const too_many = "No: too many comings and goings. Try again in a few seconds.\n"
 pub const bad_message = "No: a message is up to 200 plain letters, digits, spaces or punctuation.\n"
 pub const ann_to_move = "Your turn, ann: take, plan, fit or pass.\n"
