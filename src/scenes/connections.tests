@@ -26,6 +26,21 @@ test "a typing mistake keeps the connection, and an endless line doesn't" {
   })
 }
 
+test "a command that isn't whole is refused with what it lacks, even away from a bench" {
+  with_server(() => {
+    enter("ann")
+    for (line, reason) in [
+      ("join", "type join NAME, where a name is 1 to 12 letters or digits"),
+      ("remove", "type remove and a computer player's name"),
+      ("take", "type take and a square, or your joints' settings"),
+      ("take left 4 up", "a setting is up, down, left, right or a slider's length, 1 to 3"),
+      ("fit 5 g", "list the parts from shoulder to tip, by name or as 1 2 3 4 S H G"),
+    ] {
+      expect send("ann", "{line}\n") == "No: {reason}.\n"
+    }
+  })
+}
+
 test "a line may have 256 bytes, and no more" {
   with_server(() => {
     enter("ann")

@@ -79,6 +79,16 @@ test "a key takes the robot from a connection that's still open" {
   })
 }
 
+test "an unfinished line stays with the connection that began it" {
+  with_server(() => {
+    (_, bob_key) = begin_with_keys()
+    expect send("bob", "lea") == ""
+    expect send("new", "bob {bob_key}\n").contains("bob is back.")
+    expect send("new", "ve\n") == "No: that isn't a command. Type help for a list.\n"
+    expect receive("ann") == "bob is back.\n"
+  })
+}
+
 test "of the connections that give one key at once, one is left in control" {
   with_server(() => {
     (ann_key, _) = begin_with_keys()

@@ -1,9 +1,11 @@
 // The name prompt.
 import tasks
-import server/scenarios { close }
-import ./steps { enter, receive, send, welcome, with_server }
+import server/scenarios { close, write_bytes }
+import ./steps { enter, mismatch, receive, send, welcome, with_server }
 
 with scenarios
+
+const bad_name = "No: a name is 1 to 12 letters or digits. Try another.\n"
 
 test "a name is held until its connection ends" {
   with_server(() => {
@@ -19,10 +21,21 @@ test "a name is a few letters or digits" {
   with_server(() => {
     expect receive("a") == welcome
     for name in ["", "two words", "thirteenchars", "bell\u{7}", "zoë"] {
-      expect send("a", "{name}\n") == "No: a name is 1 to 12 letters or digits. Try another.\n"
+      expect send("a", "{name}\n") == bad_name
     }
 
     expect send("a", "twelvechars2\n").starts_with("Hello, twelvechars2.")
+  })
+}
+
+test "a second word is taken for a key after a name that's in use, and say is no command yet" {
+  with_server(() => {
+    enter("ann")
+    expect send("other", "ann x\n") == "{welcome}{mismatch}"
+    for line in ["zed x", "ann x y"] { expect send("other", "{line}\n") == bad_name }
+    reply = write_bytes("other", "say {"x".repeat(300)}{each("", "\n")}", 1s)
+    expect reply.bytes() == "That line was too long. Goodbye.\n"
+    expect reply.is_closed()
   })
 }
 

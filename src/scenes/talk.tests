@@ -10,6 +10,7 @@ with scenarios
 
 const no_message = "No: type say and a message.\n"
 const too_much_talk = "No: too much talk. Try again in a few seconds.\n"
+const missing_talk = "You're too far behind, and are missing some talk.\n"
 const five_messages = "say 1\nsay 2\nsay 3\nsay 4\nsay 5\n"
 
 fn five_heard_from(name: Str) -> Text { five_messages.replace("say", "{name} says:") }
@@ -19,6 +20,12 @@ fn gather_for_talk() {
   gather("oak", ["ann", "bob"])
   gather("elm", ["cy"])
   enter("dee")
+}
+
+// Asks for far more than 32 KB of answers, and reads none of them.
+fn fall_far_behind(connection: Str) {
+  _ = write_bytes_until(connection, "rules\n".repeat(200), 0s, _ => true)
+  wait(10s)
 }
 
 test "a message keeps its capitals and inner spaces, and is never a command" {
@@ -182,6 +189,19 @@ test "no join, new name, game or return gets anyone more talk" {
   })
 }
 
+test "the count of messages goes with the bench" {
+  with_server(() => {
+    began = Clock.monotonic()
+    gather("oak", ["ann"])
+    for _ in 0..2 {
+      expect send("ann", "say hi\n".repeat(6)) == "ann says: hi\n".repeat(5) + too_much_talk
+      _ = send("ann", "leave\njoin oak\n")
+    }
+
+    expect Clock.monotonic() - began < 10s
+  })
+}
+
 test "a flood of talk doesn't get a slow reader disconnected, and they miss nothing" {
   with_server(() => {
     begin(["vi", "eve"])
@@ -221,15 +241,32 @@ test "someone who's far behind misses talk, is told so once, and silences nobody
   with_server(() => {
     gather("oak", ["ann", "bob", "mal"])
     for _ in 0..2 {
-      _ = write_bytes_until("mal", "rules\n".repeat(200), 0s, _ => true)
-      wait(10s)
+      fall_far_behind("mal")
       say("ann", "one", heard_by: "bob")
       say("ann", "two", heard_by: "bob")
       backlog = receive("mal")
-      expect backlog.count("\nYou're too far behind, and are missing some talk.\n") == 1
+      expect backlog.count("\n{missing_talk}") == 1
       expect not backlog.contains(" says: ")
       say("ann", "three", heard_by: "bob")
       expect receive("mal") == "ann says: three\n"
+    }
+  })
+}
+
+test "after a return by key, someone who falls behind again is told again" {
+  with_server(() => {
+    (_, bob_key) = begin_with_keys()
+    for connection in ["bob", "new"] {
+      if connection == "new" {
+        greeting = send("new", "bob {bob_key}\n")
+        expect greeting.contains("bob is back.") and not greeting.contains(" says: ")
+        expect receive("ann") == "bob is back.\n"
+      }
+
+      fall_far_behind(connection)
+      expect send("ann", "say one\nsay two\n") == "ann says: one\nann says: two\n"
+      backlog = receive(connection)
+      expect backlog.count(missing_talk) == 1 and not backlog.contains(" says: ")
     }
   })
 }
