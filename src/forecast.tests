@@ -1,4 +1,5 @@
 import ./drawing
+import ./helpers
 
 // drawing.tests shows this game's bench. With no rivals, every prize is certain.
 fn opening() -> View {
@@ -34,7 +35,7 @@ test "an arm wins the best prizes of each shift that it works in" {
 }
 
 test "the gripper is collected first, from a square that's open now" {
-  square = Square.parse(each("d9", "h9")) else panic("not a square")
+  square = helpers.square(each("d9", "h9"))
   view = View { ..opening(), open: Area.of([square]).union(opening().lying[Int(Part.slider)]) }
   expect Forecast.of(view, [fitting_in(10)])?.first == :collect(square, 0)
 }

@@ -1,7 +1,6 @@
 import ./computer
+import ./helpers { square }
 import ./referee
-
-fn square(name: Str) -> Square { Square.parse(name) else panic("not a square") }
 
 // Returns a game whose bench holds only these parts. Seat 0 is at the bottom, and seat 1 is at the
 // top of a game for two, or else on the left.

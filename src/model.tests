@@ -2,10 +2,9 @@
 // geometry here is written from the rules page, and shares no code with the game's.
 import random
 import ./arm { Arm, Part }
-import ./command
 import ./game { Game, Robot }
 import ./grid { Square }
-import ./referee
+import ./helpers { type_line }
 
 type Point = (Int, Int)
 
@@ -71,19 +70,6 @@ fn target(state: Game, seat: Size, attempt: Attempt) -> Square? {
   if state.bench.has(square) or state.prizes.has(square) { square } else { none }
 }
 
-// Returns the reply, or none if the line was refused.
-fn type_line(edit state: Game, seat: Size, line: Str) -> Text? {
-  {
-    match command.parse(line) {
-      :ask(question) => referee.answer(state, seat, question)
-      :make(move) => referee.make(edit state, seat, move)
-      else => panic("that isn't about a game")
-    }
-  } catch _ {
-    return none
-  }
-}
-
 // One entry in a list of what's in reach.
 pub data Entry { square: Square, thing: Text, words: List<Text> }
 
@@ -128,14 +114,14 @@ fn check_list(state: Game, listed: [Entry], fair: [(Square, Attempt)]) {
 fn check_entry(state: Game, seat: Size, entry: Entry, fair: [(Square, Attempt)]) {
   name = entry.square.name()
   var by_settings = copy state, by_square = copy state
-  news = type_line(edit by_settings, seat, "take {entry.words.join(" ")}") else "refused"
+  news = type_line(edit by_settings, seat, "take {entry.words.join(" ")}")
   expect news.contains(" sets {entry.spelled_out()} and takes the {entry.thing} at {name}")
   expect type_line(edit by_square, seat, "take {name}") == news
   expect by_square.robots == by_settings.robots
 
   // Asking about the square gives every way to it, beginning with that one.
   var asked = copy state
-  reply = type_line(edit asked, seat, "reach {name}") else "refused"
+  reply = type_line(edit asked, seat, "reach {name}")
   ways = reply.lines()[1..].map(line => Text(line.trim()))
   expect ways.first() == entry.spelled_out()
   expect ways.sorted()
@@ -146,7 +132,7 @@ fn check_entry(state: Game, seat: Size, entry: Entry, fair: [(Square, Attempt)])
 // that list, which is empty if the plan was refused.
 fn check_plan(state: Game, seat: Size, parts: Str) -> List<Entry> {
   var asked = copy state
-  listed = entries(type_line(edit asked, seat, "plan {parts}") else return [])
+  listed = entries(type_line(edit asked, seat, "plan {parts}") catch _ { return [] })
   planned = Arm.assemble(parts.words().map(word => Part.parse(word) else panic("not a part")))
   robot = Robot { ..state.robots[seat], arm: planned }
   check_list(state, listed, fair_attempts(state, seat, robot))
@@ -157,11 +143,11 @@ fn check_plan(state: Game, seat: Size, parts: Str) -> List<Entry> {
 // while there's another to be made.
 fn check_hint(state: Game, seat: Size) {
   var after = copy state
-  advice = type_line(edit after, seat, "hint") else panic("a hint was refused")
+  advice = type_line(edit after, seat, "hint")
   [first, why] = advice.lines() else panic("a hint has two lines")
   expect why.size <= 80
   line = first.strip_prefix("Hint: ") else panic("a hint begins with its command")
-  news = type_line(edit after, seat, line) else panic("{line} was refused")
+  news = type_line(edit after, seat, line)
   if news.lines()[0].cut_text(" and takes ").1 is some(haul) {
     expect why.starts_with("That takes {haul.trim_suffix(".")}")
   }
@@ -195,7 +181,7 @@ fn play_turn(edit state: Game, seat: Size, edit rng: random.Rng) -> Square? {
   var tries = attempts(robot)
   rng.shuffle(edit tries)
 
-  listed = entries(type_line(edit state, seat, "reach") else panic("reach was refused"))
+  listed = entries(type_line(edit state, seat, "reach"))
   fair = fair_attempts(state, seat, robot)
   check_list(state, listed, fair)
   if rng.choice(listed) is some(entry) { check_entry(state, seat, entry, fair) }
@@ -215,13 +201,13 @@ fn play_turn(edit state: Game, seat: Size, edit rng: random.Rng) -> Square? {
 
   was = copy state
   for attempt in tries.filter(each => target(was, seat, each) is none).first_items(20) {
-    expect type_line(edit state, seat, "take {attempt.words}") is none
+    expect type_line(edit state, seat, "take {attempt.words}") fails _
   }
 
   for attempt in tries {
     square = target(was, seat, attempt) else continue
-    expect type_line(edit state, (seat + 1) % was.robots.size, "take {attempt.words}") is none
-    expect type_line(edit state, seat, "take {attempt.words}") is not none
+    expect type_line(edit state, (seat + 1) % was.robots.size, "take {attempt.words}") fails _
+    expect type_line(edit state, seat, "take {attempt.words}") succeeds
     now = state.robots[seat]
     expect now.tray
       == robot.tray
@@ -237,7 +223,7 @@ fn play_turn(edit state: Game, seat: Size, edit rng: random.Rng) -> Square? {
     return square
   }
 
-  expect type_line(edit state, seat, "pass") is not none
+  expect type_line(edit state, seat, "pass") succeeds
   none
 }
 
@@ -299,7 +285,7 @@ fn play_game(robot_count: Size, seed: u64) -> Game {
       check_hint(state, seat)
       if ledger.turns_left[seat] == 1 or rng.below(12) == 0 {
         parts = design(state.robots[seat].tray, edit rng)
-        if type_line(edit state, seat, "fit {parts}") is not none {
+        if type_line(edit state, seat, "fit {parts}") succeeds {
           ledger.turns_left[seat] = 14 - parts.words().count()
         }
       }
@@ -344,8 +330,8 @@ fn game_with_full_tray() -> Game {
   var state = Game.new(["ann", "bob", "cy"], 1)
   state.retire(2)
   for square in ["d9", "d10", "b11", "e9", "g9", "i9"] {
-    expect type_line(edit state, 0, "take {square}") is not none
-    expect type_line(edit state, 1, if square == "i9" { "take c9" } else { "pass" }) is not none
+    expect type_line(edit state, 0, "take {square}") succeeds
+    expect type_line(edit state, 1, if square == "i9" { "take c9" } else { "pass" }) succeeds
   }
 
   state
@@ -354,8 +340,8 @@ fn game_with_full_tray() -> Game {
 test "every entry can be typed back in, whether it's in words or in initials" {
   var state = game_with_full_tray()
   (parts, has_initials) = each(("s h s s g", false), ("s h s h s g", true))
-  expect type_line(edit state, 0, "fit {parts}") is not none
-  listed = entries(type_line(edit state, 0, "reach") else panic("reach was refused"))
+  expect type_line(edit state, 0, "fit {parts}") succeeds
+  listed = entries(type_line(edit state, 0, "reach"))
   expect listed.size > 20 and listed.all(entry => (entry.words[0].size == 1) == has_initials)
   fair = fair_attempts(state, 0, state.robots[0])
   check_list(state, listed, fair)
@@ -370,6 +356,6 @@ test "a plan leaves out what another arm blocks, and lists what the fitted arm t
   unblocked.retire(1)
   expect check_plan(unblocked, 0, "s h s h s g").any(entry => entry.square.name() == "b9")
 
-  expect type_line(edit state, 0, "fit s h s h s g") is not none
-  expect entries(type_line(edit state, 0, "reach") else "") == blocked
+  expect type_line(edit state, 0, "fit s h s h s g") succeeds
+  expect entries(type_line(edit state, 0, "reach")) == blocked
 }

@@ -1,6 +1,5 @@
 import ./grid { Side }
-
-fn square(name: Str) -> Square { Square.parse(name) else panic("not a square") }
+import ./helpers { square }
 
 // Returns the squares that the bottom robot's arm covers.
 fn covered(parts: [Part], settings: [Setting], others: [Square] = []) -> Text {

@@ -1,4 +1,4 @@
-fn square(name: Str) -> Square { Square.parse(name) else panic("not a square") }
+import ./helpers { square, type_line }
 
 // drawing.tests shows this game's bench.
 fn new_game() -> Game { Game.new(["ann", "bob", "cy", "dee"], 1) }
@@ -35,27 +35,14 @@ test "a robot that's out can still look" {
   expect answer(state, 2, :look).contains("C cy: 0 points, out of the game")
   expect answer(state, 2, :reach) fails Refused { reason: "your robot is out of the game" }
   for line in ["reach e3", "plan 2 g", "take e3", "fit 2 g", "pass", "hint"] {
-    expect type_line(edit state, 2, line) == "your robot is out of the game"
-  }
-}
-
-// Types a line for this seat, and returns the news, the answer or the reason for refusing it.
-fn type_line(edit state: Game, seat: Size, line: Str) -> Text {
-  {
-    match command.parse(line) {
-      :ask(question) => answer(state, seat, question)
-      :make(move) => make(edit state, seat, move)
-      else => panic("that isn't about a game")
-    }
-  } catch e {
-    e.reason
+    expect type_line(edit state, 2, line) fails Refused { reason: "your robot is out of the game" }
   }
 }
 
 test "a move that's refused says why" {
   var state = new_game()
-  expect type_line(edit state, 1, "take up") == "it isn't your turn"
-  for (line, reason) in [
+  expect type_line(edit state, 1, "take up") fails Refused { reason: "it isn't your turn" }
+  for (line, expected) in [
     ("take up", "your arm needs a setting for each of: shoulder slider hinge"),
     ("take down 1 left", "your arm would go off the bench"),
     ("take up 3 left", "your arm would hit the post or stand at f8"),
@@ -72,11 +59,13 @@ test "a move that's refused says why" {
     ("fit 1 H 4 G", "your tray is short of a rod1"),
     ("plan 1 H 4", "an arm needs a gripper"),
   ] {
-    expect type_line(edit state, 0, line) == reason
+    expect type_line(edit state, 0, line) fails Refused { reason } and reason == expected
   }
 
   expect type_line(edit state, 0, "take c9") == "ann sets left 3 up and takes the slider at c9."
-  expect type_line(edit state, 1, "take d 3 r") == "your arm would cross another arm at c9"
+  expect type_line(edit state, 1, "take d 3 r") fails Refused {
+    reason: "your arm would cross another arm at c9",
+  }
 }
 
 test "a robot collects an arm, fits it and wins a prize" {
@@ -107,7 +96,7 @@ test "a player is warned before their arm wears out" {
   }
 
   expect briefing(state, 0).contains("your arm has 4 turns left, and your tray has no gripper")
-  _ = type_line(edit state, 0, "take d9")
+  type_line(edit state, 0, "take d9")
   expect not briefing(state, 0).contains("Warning")
   expect make(edit state, 0, :pass).contains("Shift 2 begins")
   _ = make(edit state, 0, :pass)
@@ -135,13 +124,13 @@ test "robots that tie share the win" {
     ("take c11", "take i1"),
     ("take h10", "take d2"),
   ] {
-    _ = type_line(edit state, 0, by_ann)
-    _ = type_line(edit state, 2, by_cy)
+    type_line(edit state, 0, by_ann)
+    type_line(edit state, 2, by_cy)
   }
 
   for (seat, line) in [(0, "take e6"), (2, "take g6")] {
-    _ = type_line(edit state, seat, "fit 1 h 2 3 g")
-    _ = type_line(edit state, seat, line)
+    type_line(edit state, seat, "fit 1 h 2 3 g")
+    type_line(edit state, seat, line)
     state.retire(seat)
   }
 
@@ -195,7 +184,7 @@ fn play_by_hints(edit state: Game) -> List<Text> {
 
 test "a hint gives a command, and says why" {
   var state = Game.new(["ann", "bob"], 1)
-  expect type_line(edit state, 1, "hint") == "it isn't your turn"
+  expect type_line(edit state, 1, "hint") fails Refused { reason: "it isn't your turn" }
   hints = play_by_hints(edit state)
   expect hints[0] == "Hint: take up 2 left\nThat takes the gripper at d9, for the arm S H S S G."
   expect hints.has(

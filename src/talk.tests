@@ -1,6 +1,7 @@
 // No player can cause enough news to fill another's outbox, so these scenes share the server's
 // state and write the news themselves.
 import server/scenarios { write_bytes }
+import ./scenes/steps { send }
 
 fn serve() -> u8 {
   _ = listener.serve(
@@ -12,10 +13,6 @@ fn serve() -> u8 {
     send_goodbye,
   )
   0
-}
-
-fn send(connection: Str, text: Str) -> Text {
-  write_bytes(connection, text, 1s).bytes().utf8_lossy()
 }
 
 fn bury_in_news(name: Str) {
