@@ -1,13 +1,12 @@
 // A stranger abandons 230,000 games on a server that has memory to spare. They take under 2 GB.
 // ann has to get the first 50 benches and a count of the rest, and stay connected.
-import settings
 import tasks
 import ./client { Client }
 
 const games = 230_000
 
 fn main() {
-  port = settings.port("PORT") else panic("PORT isn't set")
+  port = client.free_port()
   server = client.start_server(port, "16G", 1h)
   var ann = Client.new(port), bob = Client.new(port)
   ann.ask("ann\njoin oak\n", "Wait")

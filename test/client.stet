@@ -1,13 +1,26 @@
-// Helpers for the scripts that make many connections to the built server.
+// Helpers for the scripts here, which run the built server over real sockets. Each script starts in
+// an empty folder, with the program's path in PROGRAM and a free port in PORT.
 import exec
 import net
+import settings
 import server/listener { Connection }
 
-pub fn start_server(port: net.Port, memory: Setting, turn_time: Duration) -> exec.Child {
+pub fn free_port() -> net.Port { settings.port("PORT") else panic("PORT isn't set") }
+
+// With no `memory`, the server may use all of the machine's.
+pub fn start_server(
+  port: net.Port,
+  memory: Setting? = none,
+  turn_time: Duration = 3m,
+  take log: exec.Stdio = :inherit,
+) -> exec.Child {
   program = Env.get("PROGRAM") else panic("PROGRAM isn't set")
   args = ["--listen", "127.0.0.1:{port}", "--turn-time", "{turn_time}"]
-  limit = exec.EnvVar { name: "STET_MEMORY", value: memory }
-  start = exec.Start { output: :pipe, error: :file("./{port}.log", :append), settings: [limit] }
+  var start = exec.Start { output: :pipe, error: log }
+  if memory is some(limit) {
+    start.settings.push(exec.EnvVar { name: "STET_MEMORY", value: limit })
+  }
+
   :started(server) =
     exec.start(exec.any_program(program, args), start) else panic("the server didn't start")
   if Exec.stream(server, :output)?.next() is none { panic("the server didn't start") }
@@ -18,15 +31,16 @@ pub fn stop_server(server: exec.Child) {
   if exec.stop(server, :term, 10s) is not :exited(0) { panic("the server didn't stop cleanly") }
 }
 
-pub type Client { pub readonly socket: net.Conn, connection: Connection }
+// A strict client panics if it hears of a refusal, or of a turn that has timed out.
+pub type Client { pub readonly socket: net.Conn, connection: Connection, is_strict: Bool }
 
-pub fn Client.new(port: net.Port) -> Client {
+pub fn Client.new(port: net.Port, is_strict: Bool = false) -> Client {
   socket = net.connect("127.0.0.1", port)
 
   // Otherwise each dropped connection would tie up one of this machine's ports for a minute.
   Net.reset_on_close(socket)
-  connection = listener.wrap_outgoing(socket.id(), 60s)
-  Client { socket, connection }
+  connection = listener.wrap_outgoing(socket.id(), 30s)
+  Client { socket, connection, is_strict }
 }
 
 // Returns none if the workshop is full.
@@ -40,20 +54,35 @@ pub fn enter(port: net.Port, name: Str) -> Client? {
   client
 }
 
-pub fn Client.next_line(edit self) -> Text { @connection.read_line(256).utf8_lossy() }
+// Only talk should ever need a longer line than the default.
+pub fn Client.next_line(edit self, max_size: Int = 200) -> Text {
+  line = @connection.read_line(max_size).utf8_lossy()
+  if @is_strict and (line.starts_with("No:") or line.contains("run out of time")) {
+    panic("{line}")
+  }
 
-// Sends text, and returns the first line that begins with `wanted`.
-pub fn Client.ask(edit self, text: Str, wanted: Str) -> ignorable Text {
+  line
+}
+
+pub fn Client.send(edit self, text: Str) {
   @connection.send(text)
   @connection.flush()
-  loop {
-    line = @next_line() catch why { panic("no line began with {wanted}: {why}") }
-    if line.starts_with(wanted) { return line }
-  }
 }
 
 // Sends as much of the text as the network will take without waiting.
 pub fn Client.push(self, text: Str) { _ = Net.write_some(@socket, text) }
+
+// Sends text, and returns the first line that begins with `wanted`.
+pub fn Client.ask(edit self, text: Str, wanted: Str) -> ignorable Text { @ask_any(text, [wanted]) }
+
+// The same, for a line that begins with any of `wanted`.
+pub fn Client.ask_any(edit self, text: Str, wanted: [Str]) -> Text {
+  @send(text)
+  loop {
+    line = @next_line() catch why { panic("no line began with {wanted.join(" or ")}: {why}") }
+    if wanted.any(beginning => line.starts_with(beginning)) { return line }
+  }
+}
 
 // Sends text that leads to a game's start, and returns the line that gets this player back.
 pub fn Client.await_key(edit self, text: Str) -> Text {

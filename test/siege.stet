@@ -4,7 +4,6 @@
 // Each tactic is tried on a server of its own.
 import io
 import net
-import settings
 import tasks
 import ./client { Client }
 
@@ -66,7 +65,7 @@ fn attack(tactic: Tactic, port: net.Port, edit crowd: List<Client>, keys: [Text]
 }
 
 fn withstand(tactic: Tactic, port: net.Port) {
-  server = client.start_server(port, "256M", turn_time)
+  server = client.start_server(port, "256M", turn_time, :file("./{port}.log", :append))
   var ann = Client.new(port), bob = Client.new(port), cy = Client.new(port)
   ann.ask("ann\njoin oak\n", "Wait")
   bob_key = bob.await_key("bob\njoin oak\nstart\n")
@@ -127,7 +126,7 @@ fn hold_200_games(port: net.Port) {
 }
 
 fn main() {
-  port = settings.port("PORT") else panic("PORT isn't set")
+  port = client.free_port()
   hold_200_games(port)
   tasks.each_index(Tactic.all.size, n => withstand(Tactic.all[n], net.Port(Int(port) + n)))
 }
