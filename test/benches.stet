@@ -22,12 +22,10 @@ fn main() {
   expected.append(first_names.map(name => "{name}: {name}, easy-1 (playing)"))
   expected.push("and 229951 more")
   ann.push("benches\n")
-  for line in expected {
-    if ann.next_line() != line { panic("ann wasn't sent {line}") }
-  }
+  for line in expected { ann.hear(line) }
 
   ann.ask("look\n", "A ann: ")
   ann.push("pass\n")
-  if bob.next_line() != "ann passes." { panic("ann was cut off") }
+  bob.hear("ann passes.")
   client.stop_server(server)
 }

@@ -5,6 +5,9 @@ import net
 import settings
 import server/listener { Connection }
 
+// Only talk should ever be longer.
+const max_line_size = 200
+
 pub fn free_port() -> net.Port { settings.port("PORT") else panic("PORT isn't set") }
 
 // With no `memory`, the server may use all of the machine's.
@@ -54,14 +57,19 @@ pub fn enter(port: net.Port, name: Str) -> Client? {
   client
 }
 
-// Only talk should ever need a longer line than the default.
-pub fn Client.next_line(edit self, max_size: Int = 200) -> Text {
+pub fn Client.next_line(edit self, max_size: Int = max_line_size) -> Text {
   line = @connection.read_line(max_size).utf8_lossy()
   if @is_strict and (line.starts_with("No:") or line.contains("run out of time")) {
     panic("{line}")
   }
 
   line
+}
+
+// Panics unless this is the very next line.
+pub fn Client.hear(edit self, expected: Str) {
+  line = @next_line(max(expected.size, max_line_size))
+  if line != expected { panic("expected {expected}, but was sent: {line}") }
 }
 
 pub fn Client.send(edit self, text: Str) {

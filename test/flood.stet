@@ -43,11 +43,8 @@ fn main() {
   // She can move before she has caught up, and then hears all that eve did.
   vi.send("pass\n")
   eve.ask("", "vi passes.")
-  for _ in 0..said {
-    if vi.next_line(max_talk_size) != "eve says: {message}" { panic("vi missed a message") }
-  }
-
-  if vi.next_line(max_talk_size) != "vi passes." { panic("vi heard a message that was refused") }
+  for _ in 0..said { vi.hear("eve says: {message}") }
+  vi.hear("vi passes.")
 
   // She stops reading again, and asks for far more than her own system accepts for her.
   vi.send("rules\n".repeat(200))

@@ -6,6 +6,7 @@ import io
 import net
 import tasks
 import ./client { Client }
+import ./stranger
 
 const max_crowd = 668
 const spare_connections = 8
@@ -21,23 +22,6 @@ type Tactic =
 // Stops early if a name is turned away.
 fn grow_crowd(edit crowd: List<Client>, port: net.Port, size: Int) {
   while crowd.size < size { crowd.push(client.enter(port, "c{crowd.size}") else return) }
-}
-
-// Returns the lines that would get the stranger back to each robot.
-fn abandon_games(port: net.Port, names_per_game: Int) -> List<Text> {
-  var keys = List<Text>()
-  loop {
-    game = keys.size / names_per_game
-    var players = List<Client>()
-    for seat in 0..names_per_game {
-      var player = client.enter(port, "z{game}s{seat}") else return keys
-      player.ask("join z{game}\n", "z{game}s{seat} joins")
-      players.push(player)
-    }
-
-    players[0].push("add easy\nstart\n")
-    for edit player in players { keys.push(player.await_key("")) }
-  }
 }
 
 fn attack(tactic: Tactic, port: net.Port, edit crowd: List<Client>, keys: [Text]) {
@@ -79,8 +63,8 @@ fn withstand(tactic: Tactic, port: net.Port) {
   _ = tasks.sleep(1s)  // The server has to notice that they've gone.
   keys: List<Text> = match tactic {
     :take_every_connection => []
-    :multiply_games => abandon_games(port, names_per_game: 4)
-    else => abandon_games(port, names_per_game: 1)
+    :multiply_games => stranger.fill_with_games(port, names_per_game: 4)
+    else => stranger.fill_with_games(port, names_per_game: 1)
   }
 
   attack(tactic, port, edit crowd, keys)
