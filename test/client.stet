@@ -72,6 +72,12 @@ pub fn Client.hear(edit self, expected: Str) {
   if line != expected { panic("expected {expected}, but was sent: {line}") }
 }
 
+// Panics unless the server closes the connection with nothing more to say.
+pub fn Client.await_close(edit self) {
+  line = @next_line() catch :closed { return }
+  panic("expected the end, but was sent: {line}")
+}
+
 pub fn Client.send(edit self, text: Str) {
   @connection.send(text)
   @connection.flush()
