@@ -47,7 +47,8 @@ pub fn choose(state: Game, seat: Size, level: Level) -> Choice {
   }
 
   // A pass would wear the arm just as much.
-  spare = takes.min_by(way => rank_as_spare(state.bench.get(way.tip), robot.tray)) else return :pass
+  spare =
+    takes.min_by(way => rank_as_spare(state.loose_parts.get(way.tip), robot.tray)) else return :pass
   :pick_up(spare, none)
 }
 

@@ -1,14 +1,14 @@
-// Draws a game in plain ASCII. The bench and its key fit a terminal of 80 columns, though a robot's
-// line can be longer if its tray is full.
+// Draws a game in plain ASCII. The bench and its legend fit a terminal of 80 columns, though a
+// robot's line can be longer if its tray is full.
 import ./arm { Part }
 import ./game { Game, Robot }
 import ./grid { Prize, Square }
 
-// The bench with a key beside it, and then a line for each robot.
+// The bench with a legend beside it, and then a line for each robot.
 pub fn whole(state: Game) -> Text {
   letters = List.filled_by(grid.width, column => "{grid.column_letter(column)}")
   var lines: List<Text> = ["     {letters.join("   ")}"]
-  for row, note in key(state) {
+  for row, note in legend(state) {
     cells = grid.squares.filter(square => square.row == row).map(square => cell(state, square))
     lines.push("{"{row + 1}".pad_start(2)}  {cells.join("")}  {note}".trim_end())
   }
@@ -17,7 +17,7 @@ pub fn whole(state: Game) -> Text {
 }
 
 // Has a line for each row of the bench.
-fn key(state: Game) -> List<Text> {
+fn legend(state: Game) -> List<Text> {
   heading: List<Text> = [
     "Round {state.round} of {game.rounds}, shift {state.shift()} of {game.shifts}",
     "",

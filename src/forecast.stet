@@ -55,7 +55,11 @@ pub fn View.of(state: Game, seat: Size) -> View {
     reach: design.reach_of(robot.arm, robot.side),
     open: Area.of(ways.map(way => way.tip)),
     lying: Part.all.map(kind => {
-      Area.of(state.bench.filter_map((square, part) => if part == kind { square } else { none }))
+      Area.of(state.loose_parts.filter_map((square, part) => if part == kind {
+        square
+      } else {
+        none
+      }))
     }),
     prizes: Area.of(state.prizes.keys()),
   }

@@ -25,7 +25,7 @@ pub fn Robot.is_working(self) -> Bool { @turns_left > 0 }
 
 pub type Game {
   pub readonly robots: List<Robot>,
-  pub readonly bench: Map<Square, Part>,
+  pub readonly loose_parts: Map<Square, Part>,
   pub readonly prizes: Map<Square, Prize>,
   scrap: List<Part> = [],  // the parts of arms that were replaced in this shift
   pub readonly round: Int = 1,
@@ -50,7 +50,7 @@ pub type Game {
     every kind: Part { @total(kind) == (old self).total(kind) }
   }
   // A square has one thing at most: parts lie around the center, and each prize in its own place.
-  claim every square, _ in @bench { square.holds_parts() }
+  claim every square, _ in @loose_parts { square.holds_parts() }
   claim every square, prize in @prizes { square.prize() == prize }
   // A robot's tray, arm and points change only on its own turn.
   claim every method {
@@ -66,7 +66,7 @@ pub type Game {
   claim every method except [restock] {
     if @shift() == (old self).shift() {
       (every square, prize in @prizes { (old @prizes).get(square) == prize })
-        and (every square, part in @bench { (old @bench).get(square) == part })
+        and (every square, part in @loose_parts { (old @loose_parts).get(square) == part })
         and @points_in_play() == (old self).points_in_play()
     }
   }
@@ -104,12 +104,12 @@ pub spec fn leaves_rivals(now: [Robot], was: [Robot], seat: Int) -> Bool {
 // ends a shift goes on to put back the prizes, and to strew scrap on squares that are empty.
 pub spec fn Game.leaves_squares(self, was: Game, taken: Square?) -> Bool {
   every square: Square {
-    part = if square == taken { none } else { was.bench.get(square) }
+    part = if square == taken { none } else { was.loose_parts.get(square) }
     prize = if square == taken { none } else { was.prizes.get(square) }
     if @shift() == was.shift() {
-      @bench.get(square) == part and @prizes.get(square) == prize
+      @loose_parts.get(square) == part and @prizes.get(square) == prize
     } else {
-      part is none or @bench.get(square) == part
+      part is none or @loose_parts.get(square) == part
     }
   }
 }
@@ -118,7 +118,7 @@ pub spec fn Game.leaves_squares(self, was: Game, taken: Square?) -> Bool {
 pub spec fn Game.has_awarded(self, was: Game, seat: Size, taken: Square) -> Bool {
   now = @robots[seat]
   before = was.robots[seat]
-  if was.bench.get(taken) is some(part) {
+  if was.loose_parts.get(taken) is some(part) {
     now.tray == before.tray + [part] and now.points == before.points
   } else {
     was.prizes.get(taken) is some(prize)
@@ -142,7 +142,7 @@ spec fn lies_clear(robot: Robot) -> Bool {
 }
 
 spec fn Game.total(self, kind: Part) -> Int {
-  number_of(kind, @bench.values())
+  number_of(kind, @loose_parts.values())
     + number_of(kind, @scrap)
     + @robots.sum(robot => number_of(kind, robot.tray) + number_of(kind, robot.arm.parts))
 }
@@ -163,7 +163,7 @@ pub spec fn covered_by_rivals(robots: [Robot], seat: Int) -> [Square] {
 }
 
 pub spec fn Game.has_something_at(self, square: Square) -> Bool {
-  @bench.has(square) or @prizes.has(square)
+  @loose_parts.has(square) or @prizes.has(square)
 }
 
 pub spec fn Robot.can_build(self, parts: [Part]) -> Bool {
@@ -201,9 +201,16 @@ pub fn Game.new(names: [Text], seed: u64) -> Game {
     turns_left: starter.life(),
   })
 
-  bench = layout.strew(edit rng)
+  loose_parts = layout.strew(edit rng)
   order = List.filled_by(names.size, seat => Size(seat))
-  Game { bench, prizes: layout.prizes(), to_move: working_seats(robots, order), robots, order, rng }
+  Game {
+    loose_parts,
+    prizes: layout.prizes(),
+    to_move: working_seats(robots, order),
+    robots,
+    order,
+    rng,
+  }
 }
 
 pub fn Game.shift(self) -> Int {
@@ -220,7 +227,7 @@ pub fn Game.turn(self) -> Size? { @to_move.first() }
 
 // Returns what a gripper that ends on this square would take.
 pub fn Game.haul_at(self, square: Square) -> Haul? {
-  if @bench.get(square) is some(part) { return :part(part) }
+  if @loose_parts.get(square) is some(part) { return :part(part) }
   prize = try @prizes.get(square)
   :prize(prize, @worth(prize))
 }
@@ -266,7 +273,7 @@ pub fn Game.pick_up(edit self, seat: Size, settings: [Setting]) -> Haul
     path = (old self).route(seat, settings)
     tip = path[path.size - 1]
     match result {
-      :part(part) => (old @bench).get(tip) == part
+      :part(part) => (old @loose_parts).get(tip) == part
       :prize(prize, points) =>
         (old @prizes).get(tip) == prize and points == worth_in(old @round, prize)
     }
@@ -304,7 +311,7 @@ pub fn Game.pick_up(edit self, seat: Size, settings: [Setting]) -> Haul
   haul = @haul_at(tip) else fail Refusal.nothing_there(tip)
   match haul {
     :part(part) => {
-      _ = @bench.swap_remove(tip)
+      _ = @loose_parts.swap_remove(tip)
       @robots[seat].tray.push(part)
     }
     :prize(_, points) => {
@@ -320,7 +327,7 @@ pub fn Game.pick_up(edit self, seat: Size, settings: [Setting]) -> Haul
   prove every kind: Part { @total(kind) == (old self).total(kind) }
   prove @points_in_play() == (old self).points_in_play()
   prove every square, prize in @prizes { (old @prizes).get(square) == prize }
-  prove every square, part in @bench { (old @bench).get(square) == part }
+  prove every square, part in @loose_parts { (old @loose_parts).get(square) == part }
   prove leaves_rivals(@robots, old @robots, seat) and @leaves_squares(old self, tip)
 
   @end_turn(seat)
@@ -502,14 +509,14 @@ fn Game.begin_round_if_due(edit self) {
 // Gets ready for a new shift. Whoever is furthest behind has the first pick of its prizes, and
 // robots that are tied swap places.
 fn Game.restock(edit self) {
-  claim every square, part in old @bench { @bench.get(square) == part }
+  claim every square, part in old @loose_parts { @loose_parts.get(square) == part }
 
   @prizes = layout.prizes()
   @order = @order.reversed().sorted_by(seat => @robots[seat].points)
   var squares = grid.squares.filter(square => square.holds_parts())
   @rng.shuffle(edit squares)
   for square in squares {
-    if not @bench.has(square) { @bench[square] = @scrap.pop() else break }
+    if not @loose_parts.has(square) { @loose_parts[square] = @scrap.pop() else break }
   }
 }
 

@@ -7,7 +7,7 @@ import ./referee
 fn game_with(robot_count: Size, parts: [(Str, Part)]) -> Game {
   names: List<Text> = ["ann", "bob", "cy", "dee"]
   var game = Game.new(names[..robot_count], 1)
-  game.bench = Map.of(parts, ((name, part)) => (square(name), part))
+  game.loose_parts = Map.of(parts, ((name, part)) => (square(name), part))
   game
 }
 
@@ -28,7 +28,8 @@ test "a robot takes the part that its arm ends on, and none that it passes over"
   var game = game_with(2, [("c9", :rod3), ("c10", :hinge), ("c8", :gripper)])
   expect game.pick_up(0, bottom_to_c9) == :part(:rod3)
   expect game.robots[0].tray == [:rod3]
-  expect game.bench == Map.of_pairs([(square("c10"), Part.hinge), (square("c8"), Part.gripper)])
+  expect game.loose_parts
+    == Map.of_pairs([(square("c10"), Part.hinge), (square("c8"), Part.gripper)])
   expect game.turn() == 1
 }
 
@@ -185,10 +186,10 @@ test "scrapped arms go back on the bench at the next shift" {
   game.robots[0].tray = [:rod1, :gripper]
   game.fit(0, [:rod1, :gripper])
   game.pass_turns(15)
-  expect game.bench.size == 1
+  expect game.loose_parts.size == 1
   game.pass_turns(1)
-  expect game.bench.values().map(part => part.symbol).sorted() == ["2", "4", "G", "H", "S"]
-  expect game.bench.all((place, _) => place.holds_parts())
+  expect game.loose_parts.values().map(part => part.symbol).sorted() == ["2", "4", "G", "H", "S"]
+  expect game.loose_parts.all((place, _) => place.holds_parts())
   expect game.scrap.is_empty()
 }
 
@@ -206,11 +207,11 @@ test "the computer's choice doesn't depend on anything that the drawing leaves o
   set_time_limit(120s)
   var game = Game.new(["ann", "bob"], seed), rng = random.new(seed)
   while game.turn() is some(seat) {
-    var twin = copy game, lying = game.bench.entry_list()
+    var twin = copy game, lying = game.loose_parts.entry_list()
     rng.shuffle(edit lying)
     rng.shuffle(edit twin.robots[seat].tray)
     rng.shuffle(edit twin.scrap)
-    twin.bench = Map.of(lying, entry => (entry.key, entry.value))
+    twin.loose_parts = Map.of(lying, entry => (entry.key, entry.value))
     twin.rng = rng
     choice = computer.choose(game, seat, if seat == 0 { :easy } else { :hard })
     expect computer.choose(twin, seat, if seat == 0 { :easy } else { :hard }) == choice

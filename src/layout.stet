@@ -31,18 +31,18 @@ pub fn strew(edit rng: Rng) -> Map<Square, Part> {
     invariant every square in quarter { square.holds_parts() }
 
     rng.shuffle(edit quarter)
-    var bench = Map<Square, Part>()
+    var loose_parts = Map<Square, Part>()
     for at, part in parts {
       var square = quarter[at]
       for _ in Side.all {
         invariant square.holds_parts()
 
-        bench[square] = part
+        loose_parts[square] = part
         square = square.turned()
       }
     }
 
-    if is_fair_opening(bench) { return bench }
+    if is_fair_opening(loose_parts) { return loose_parts }
   }
 }
 
@@ -52,9 +52,9 @@ fn is_in_first_quarter(square: Square) -> Bool {
 }
 
 // A starting arm has to reach enough for a good second arm, even if a neighbor gets there first.
-fn is_fair_opening(bench: Map<Square, Part>) -> Bool {
+fn is_fair_opening(loose_parts: Map<Square, Part>) -> Bool {
   tips = reach.all(Arm.starter(), Side.bottom.stand, []).map(way => way.tip)
   [Part.gripper, Part.hinge, Part.slider].all(wanted => {
-    bench.count((square, part) => part == wanted and tips.has(square)) >= 2
+    loose_parts.count((square, part) => part == wanted and tips.has(square)) >= 2
   })
 }

@@ -67,7 +67,7 @@ fn target(state: Game, seat: Size, attempt: Attempt) -> Square? {
 
   (column, row) = try attempt.covered.last()
   square = Square { column, row }
-  if state.bench.has(square) or state.prizes.has(square) { square } else { none }
+  if state.loose_parts.has(square) or state.prizes.has(square) { square } else { none }
 }
 
 // One entry in a list of what's in reach.
@@ -102,7 +102,9 @@ fn check_list(state: Game, listed: [Entry], fair: [(Square, Attempt)]) {
   expect Set.of(listed.map(entry => entry.square)) == squares and listed.size == squares.size
   for entry in listed {
     expect entry.thing
-      == (state.bench.get(entry.square)?.name else state.prizes.get(entry.square)?.name else "")
+      == (state.loose_parts.get(entry.square)?.name
+        else state.prizes.get(entry.square)?.name
+        else "")
     ways = fair.filter(((square, _)) => square == entry.square).map(((_, attempt)) => attempt)
     words = entry.spelled_out()
     shortest = ways.map(way => way.covered.size).min()
@@ -159,7 +161,7 @@ fn check_hint(state: Game, seat: Size) {
 }
 
 // Strings together some of the tray, with a hinge wherever one will go.
-pub fn design(tray: [Part], edit rng: random.Rng) -> Text {
+pub fn random_arm(tray: [Part], edit rng: random.Rng) -> Text {
   var segments = tray.filter(part => part is not :hinge | :gripper)
   var hinges = tray.count(part => part is :hinge), words = ""
   rng.shuffle(edit segments)
@@ -186,12 +188,12 @@ fn play_turn(edit state: Game, seat: Size, edit rng: random.Rng) -> Square? {
   check_list(state, listed, fair)
   if rng.choice(listed) is some(entry) { check_entry(state, seat, entry, fair) }
   planner = rng.below(state.robots.size)
-  _ = check_plan(state, planner, design(state.robots[planner].tray, edit rng))
+  _ = check_plan(state, planner, random_arm(state.robots[planner].tray, edit rng))
 
   // Go for a gripper if there's none in the tray, and then for a prize.
   tries.sort_by(attempt => match target(state, seat, attempt) {
     none => 0
-    some(square) if state.bench.get(square) == :gripper => if robot.tray.has(:gripper) {
+    some(square) if state.loose_parts.get(square) == :gripper => if robot.tray.has(:gripper) {
       4
     } else {
       1
@@ -210,14 +212,16 @@ fn play_turn(edit state: Game, seat: Size, edit rng: random.Rng) -> Square? {
     expect type_line(edit state, seat, "take {attempt.words}") succeeds
     now = state.robots[seat]
     expect now.tray
-      == robot.tray
-        + was.bench.keys().filter(at => at == square).filter_map(at => was.bench.get(at))
+      == robot.tray + was.loose_parts.keys()
+        .filter(at => at == square)
+        .filter_map(at => was.loose_parts.get(at))
     expect (now.points > robot.points) == was.prizes.has(square)
     expect now.covered.map(at => point_of(at))
       == if now.turns_left > 0 { attempt.covered } else { [] }
     if state.shift() == was.shift() {
-      expect not state.bench.has(square) and not state.prizes.has(square)
-      expect state.bench.size + state.prizes.size == was.bench.size + was.prizes.size - 1
+      expect not state.loose_parts.has(square) and not state.prizes.has(square)
+      expect state.loose_parts.size + state.prizes.size
+        == was.loose_parts.size + was.prizes.size - 1
     }
 
     return square
@@ -284,7 +288,7 @@ fn play_game(robot_count: Size, seed: u64) -> Game {
     } else {
       check_hint(state, seat)
       if ledger.turns_left[seat] == 1 or rng.below(12) == 0 {
-        parts = design(state.robots[seat].tray, edit rng)
+        parts = random_arm(state.robots[seat].tray, edit rng)
         if type_line(edit state, seat, "fit {parts}") succeeds {
           ledger.turns_left[seat] = 14 - parts.words().count()
         }

@@ -146,7 +146,7 @@ fn last_list(screen: Str) -> Text {
 fn play_some_move(robot: game.Robot, list: Str, edit rng: random.Rng) {
   has_gripper = robot.tray.has(:gripper)
   if has_gripper and robot.tray.size >= 6 {
-    return run_line(robot.name, "fit {model.design(robot.tray, edit rng)}") catch _ {
+    return run_line(robot.name, "fit {model.random_arm(robot.tray, edit rng)}") catch _ {
       run_line(robot.name, "pass")
     }
   }
