@@ -56,14 +56,14 @@ pub type InTransit = Map<SessionId, Int>
 type Presence = connected(SessionId) | away(timeouts: Int)
 
 // A player has a key only while there's a game at their bench. `returns` counts its uses.
-type Player {
+type Person {
   presence: Presence,
   bench: Text? = none,
   key: Key? = none,
   returns: Window = Window.new(),
 }
 
-// It belongs to its bench and is never a Player, so no name or key can get control of it. Its name
+// It belongs to its bench and is never a Person, so no name or key can get control of it. Its name
 // has a hyphen, which a person's can't.
 type Computer { name: Text, level: Level }
 
@@ -73,25 +73,25 @@ data Position { round: Int, seat: Size, robots: List<Robot> }
 // A bench lasts as long as a person is at it. Its players are in the order of their seats.
 // Nobody joins during a game, so each of them has the robot of the same name.
 type Bench {
-  players: List<Text> = [],
+  seats: List<Text> = [],
   computers: List<Computer> = [],  // the players that aren't people, in the order they were added
   game: Game? = none,
   turn_ends: MonotonicTime? = none,     // Only a person's turn has an end.
   last_hint: (Position, Text)? = none,  // in this game
   last_game_ended: MonotonicTime = MonotonicTime.distant_past(),
   joins: Window = Window.new(),
-  talk: Pace = Pace.new(),
+  pace: Pace = Pace.new(),
 }
 
 fn Bench.level_of(self, name: Str) -> Level? {
   @computers.first_where(each => each.name == name)?.level
 }
 
-fn Bench.people(self) -> List<Text> { @players.filter(name => @level_of(name) is none) }
+fn Bench.people(self) -> List<Text> { @seats.filter(name => @level_of(name) is none) }
 
 pub type Workshop {
   turn_time: Duration,
-  players: Table<Text, Player> = Table(),
+  people: Table<Text, Person> = Table(),
   benches: Table<Text, Bench> = Table(),
   outboxes: Table<SessionId, Outbox> = Table(),
   sockets: Table<SessionId, net.ConnId> = Table(),
@@ -101,14 +101,14 @@ pub type Workshop {
   // Nothing but entering a name or giving a key puts a connection in control of a player.
   claim every method except [enter, come_back, visit_tables] {
     @next_session >= old @next_session and every name: Text {
-      if @players.get(name)?.presence is some(:connected(id)) {
-        (old @players).get(name)?.presence == :connected(id)
+      if @people.get(name)?.presence is some(:connected(id)) {
+        (old @people).get(name)?.presence == :connected(id)
       }
     }
   }
 
 fn Workshop.visit_tables(edit self, edit visitor: Visitor) {
-  @players.visit(edit visitor)
+  @people.visit(edit visitor)
   @benches.visit(edit visitor)
   @outboxes.visit(edit visitor)
   @sockets.visit(edit visitor)
@@ -121,13 +121,13 @@ pub fn new(turn_time: Duration) -> SharedState<Workshop> {
 
 pub fn Workshop.enter(edit self, edit tx: Tx, name: Str) -> Session fails Refused {
   // A name alone never gets a player who's there already, even one who's away.
-  claim fails == (old @players).has(name)
+  claim fails == (old @people).has(name)
   claim if fails { identical(self, old self) }
-  claim @leaves_other_players(old self, name)
+  claim @leaves_other_people(old self, name)
 
-  if @players.has(name) { fail Refused { reason: "that name is taken. Try another" } }
+  if @people.has(name) { fail Refused { reason: "that name is taken. Try another" } }
   session = @open_session(name)
-  @players.put(name, Player { presence: :connected(session.id) })
+  @people.put(name, Person { presence: :connected(session.id) })
   @tell(edit tx, name, "Hello, {name}. Type rules, help, or join NAME to go to a bench.")
   session
 }
@@ -138,23 +138,23 @@ pub fn Workshop.come_back(edit self, edit tx: Tx, name: Str, given: Str) -> Sess
   claim if not (old self).has_key(name, given) { fails and identical(self, old self) }
 
   // No game, no clock and no other player is touched.
-  claim identical(@benches, old @benches) and @leaves_other_players(old self, name)
+  claim identical(@benches, old @benches) and @leaves_other_people(old self, name)
 
   // Only the new connection is then in control.
   claim if succeeds {
     result.name == name
-      and @players.get(name)?.presence == :connected(result.id)
+      and @people.get(name)?.presence == :connected(result.id)
       and result.id == old @next_session
       and @next_session == result.id + 1
   }
 
-  if not (@players.get(name)?.key is some(expected) and expected.matches(given)) {
+  if not (@people.get(name)?.key is some(expected) and expected.matches(given)) {
     fail Refused { reason: "that name and key don't match. Try another" }
   }
 
-  count_arrival(edit @players.at_to_edit(name).returns)
+  count_arrival(edit @people.at_to_edit(name).returns)
   session = @open_session(name)
-  edit player = @players.at_to_edit(name)
+  edit player = @people.at_to_edit(name)
   bench_name = copy player.bench else panic("a player with a key is at a bench")
   if replace(edit player.presence, :connected(session.id)) is :connected(earlier) {
     @dismiss(edit tx, earlier, "You've connected from somewhere else. Goodbye.")
@@ -167,25 +167,25 @@ pub fn Workshop.come_back(edit self, edit tx: Tx, name: Str, given: Str) -> Sess
   session
 }
 
-spec fn Workshop.leaves_other_players(self, was: Workshop, name: Str) -> Bool {
+spec fn Workshop.leaves_other_people(self, was: Workshop, name: Str) -> Bool {
   every other: Text {
-    other == name or identical(@players.get(other), was.players.get(other))
+    other == name or identical(@people.get(other), was.people.get(other))
   }
 }
 
 spec fn Workshop.has_key(self, name: Str, given: Str) -> Bool {
-  @players.get(name) is some(player) and player.key is some(own) and own.text == given
+  @people.get(name) is some(player) and player.key is some(own) and own.text == given
 }
 
-pub fn Workshop.is_taken(self, name: Str) -> Bool { @players.has(name) }
+pub fn Workshop.is_taken(self, name: Str) -> Bool { @people.has(name) }
 
 pub fn Workshop.headcount(self) -> Headcount {
-  Headcount { players: @players.size(), connections: @outboxes.size() }
+  Headcount { people: @people.size(), connections: @outboxes.size() }
 }
 
 // Returns false once another connection has taken over, whoever has the name by now.
 fn Workshop.is_in_control(self, session: Session) -> Bool {
-  @players.get(session.name)?.presence == :connected(session.id)
+  @people.get(session.name)?.presence == :connected(session.id)
 }
 
 fn Workshop.open_session(edit self, name: Str) -> Session {
@@ -202,7 +202,7 @@ pub fn Workshop.note_socket(edit self, session: Session, socket: net.ConnId) {
 // A connection has ended. If its player has a working robot, their seat is kept.
 pub fn Workshop.exit(edit self, edit tx: Tx, session: Session) {
   // The end of one that has been taken over is nothing to any player or bench.
-  claim if (old @players).get(session.name)?.presence != :connected(session.id) {
+  claim if (old @people).get(session.name)?.presence != :connected(session.id) {
     identical(self, Workshop { ..old self, outboxes: @outboxes, sockets: @sockets })
   }
 
@@ -213,8 +213,8 @@ pub fn Workshop.exit(edit self, edit tx: Tx, session: Session) {
   @sockets.remove(session.id)
   if not @is_in_control(session) { return }
   name = session.name
-  bench_name = copy @players.at(name).bench else return @players.remove(name)
-  @players.at_to_edit(name).presence = :away(0)
+  bench_name = copy @people.at(name).bench else return @people.remove(name)
+  @people.at_to_edit(name).presence = :away(0)
   if @benches.at(bench_name).game is some(state)
       and state.robots[seat_of(state, name)].is_working() {
     @announce(edit tx, bench_name, "{name} is cut off.")
@@ -224,7 +224,7 @@ pub fn Workshop.exit(edit self, edit tx: Tx, session: Session) {
 }
 
 spec fn Workshop.has_working_robot(self, name: Str) -> Bool {
-  @players.get(name)?.bench is some(bench_name)
+  @people.get(name)?.bench is some(bench_name)
     and @benches.get(bench_name)?.game is some(state)
     and every robot in state.robots { robot.name != name or robot.is_working() }
 }
@@ -237,7 +237,7 @@ pub fn Workshop.run(
   in_transit: InTransit = Map(),
 ) fails Refused {
   // A connection that has been taken over can do nothing.
-  claim if (old @players).get(session.name)?.presence != :connected(session.id) {
+  claim if (old @people).get(session.name)?.presence != :connected(session.id) {
     identical(self, old self)
   }
 
@@ -254,7 +254,7 @@ pub fn Workshop.run(
     :rules => @tell(edit tx, name, command.rules.trim_end())
     :quit => {
       @dismiss(edit tx, session.id, "Goodbye.")
-      if copy @players.at(name).bench is some(bench_name) { @leave(edit tx, name, bench_name) }
+      if copy @people.at(name).bench is some(bench_name) { @leave(edit tx, name, bench_name) }
     }
     :benches => @tell(edit tx, name, @list_benches())
     :join(bench_name) => @join(edit tx, name, bench_name)
@@ -275,7 +275,7 @@ pub fn Workshop.run(
 spec fn Workshop.leaves_benches_but_for_talk(self, was: Workshop) -> Bool {
   every name: Text {
     match (@benches.get(name), was.benches.get(name)) {
-      (some(now), some(before)) => identical(now, Bench { ..before, talk: now.talk })
+      (some(now), some(before)) => identical(now, Bench { ..before, pace: now.pace })
       (none, none) => true
       else => false
     }
@@ -291,8 +291,8 @@ fn Workshop.say(
   now: MonotonicTime,
 ) fails Refused {
   // At a bench, only the speaker's own count gets a message refused, so nobody can silence them.
-  claim if (old @players).get(name)?.bench is some(at) and (old @benches).get(at) is some(bench) {
-    succeeds == (bench.talk.charges(name, now) < 5)
+  claim if (old @people).get(name)?.bench is some(at) and (old @benches).get(at) is some(bench) {
+    succeeds == (bench.pace.charges(name, now) < 5)
   }
 
   // Nobody hears what's refused.
@@ -314,12 +314,12 @@ fn Workshop.say(
   }
 
   bench_name = @bench_of(name)
-  var talk = @benches.at(bench_name).talk
+  var talk = @benches.at(bench_name).pace
   if not talk.try_say(name, now) {
     fail Refused { reason: "too much talk. Try again in a few seconds" }
   }
 
-  @benches.at_to_edit(bench_name).talk = talk
+  @benches.at_to_edit(bench_name).pace = talk
   line = "{name} says: {message}"
   spec before = self
   for hearer in @benches.at(bench_name).people() {
@@ -330,7 +330,7 @@ fn Workshop.say(
           and outbox.ends_with_talk(line))
     }
 
-    :connected(id) = @players.at(hearer).presence else continue
+    :connected(id) = @people.at(hearer).presence else continue
     if hearer == name {
       @post(edit tx, id, line)
     } else {
@@ -356,9 +356,9 @@ spec fn Outbox.ends_with_talk(self, line: Str) -> Bool {
 }
 
 spec fn Workshop.is_seated_with(self, id: SessionId, name: Str) -> Bool {
-  @players.get(name)?.bench is some(bench_name)
+  @people.get(name)?.bench is some(bench_name)
     and @benches.get(bench_name) is some(bench)
-    and any seated in bench.players { @players.get(seated)?.presence == :connected(id) }
+    and any seated in bench.seats { @people.get(seated)?.presence == :connected(id) }
 }
 
 // A socket accepts megabytes before its outbox starts to fill, and by then a slow reader's writes
@@ -369,9 +369,9 @@ pub fn in_transit_at_bench(session: Session) -> InTransit {
 }
 
 fn Workshop.sockets_at_bench(self, session: Session) -> List<(SessionId, net.ConnId)> {
-  bench = @benches.at(@players.get(session.name)?.bench else return [])
+  bench = @benches.at(@people.get(session.name)?.bench else return [])
   bench.people().filter_map(name => {
-    :connected(id) = @players.at(name).presence else return none
+    :connected(id) = @people.at(name).presence else return none
     (id, try @sockets.get(id))
   })
 }
@@ -392,7 +392,7 @@ fn Workshop.give_hint(edit self, edit tx: Tx, name: Str) fails Refused {
 }
 
 fn Workshop.bench_of(self, name: Str) -> Text fails Refused {
-  @players.at(name).bench else fail Refused { reason: "you aren't at a bench. Type join NAME" }
+  @people.at(name).bench else fail Refused { reason: "you aren't at a bench. Type join NAME" }
 }
 
 fn no_game() -> Refused { Refused { reason: "the game hasn't started. Type start" } }
@@ -415,7 +415,7 @@ fn Workshop.list_benches(self) -> Text {
 
   var lines = names.map(name => {
     bench = @benches.at(name)
-    "{name}: {bench.players.join(", ")}{if bench.game is none { "" } else { " (playing)" }}"
+    "{name}: {bench.seats.join(", ")}{if bench.game is none { "" } else { " (playing)" }}"
   })
 
   if @benches.size() > lines.size { lines.push("and {@benches.size() - lines.size} more") }
@@ -423,7 +423,7 @@ fn Workshop.list_benches(self) -> Text {
 }
 
 fn Workshop.join(edit self, edit tx: Tx, name: Str, bench_name: Str) fails Refused {
-  if @players.at(name).bench is some(present) {
+  if @people.at(name).bench is some(present) {
     fail Refused { reason: "you're at bench {present}. Type leave first" }
   }
 
@@ -431,12 +431,12 @@ fn Workshop.join(edit self, edit tx: Tx, name: Str, bench_name: Str) fails Refus
   bench.check_between_games()
 
   // If the join is then refused, this is dropped with the rest of the draft.
-  if bench.players.size == game.max_robots and copy bench.computers.last() is some(newest) {
+  if bench.seats.size == game.max_robots and copy bench.computers.last() is some(newest) {
     @remove_computer(edit tx, newest.name, bench_name)
   }
 
-  @players.at_to_edit(name).bench = bench_name
-  @benches.at_to_edit(bench_name).talk.join(name)
+  @people.at_to_edit(name).bench = bench_name
+  @benches.at_to_edit(bench_name).pace.join(name)
   @seat(edit tx, name, bench_name)
 }
 
@@ -450,7 +450,7 @@ fn Workshop.add_computer(edit self, edit tx: Tx, bench_name: Str, level: Level) 
   edit bench = @benches.at_to_edit(bench_name)
   bench.check_between_games()
   var number = 1
-  while bench.players.has("{level.name}-{number}") { number += 1 }
+  while bench.seats.has("{level.name}-{number}") { number += 1 }
   name = "{level.name}-{number}"
   bench.computers.push(Computer { name, level })
   @seat(edit tx, name, bench_name)
@@ -463,7 +463,7 @@ fn Workshop.remove_computer(edit self, edit tx: Tx, name: Str, bench_name: Str) 
     fail Refused { reason: "there's no computer player of that name here" }
   }
 
-  bench.players.retain(player => player != name)
+  bench.seats.retain(player => player != name)
   bench.computers.retain(each => each.name != name)
   @announce(edit tx, bench_name, "{name} leaves bench {bench_name}.")
 }
@@ -471,16 +471,16 @@ fn Workshop.remove_computer(edit self, edit tx: Tx, name: Str, bench_name: Str) 
 // Gives the last seat to a person or a computer player.
 fn Workshop.seat(edit self, edit tx: Tx, name: Str, bench_name: Str) fails Refused {
   edit bench = @benches.at_to_edit(bench_name)
-  if bench.players.size >= game.max_robots { fail Refused { reason: "that bench is full" } }
+  if bench.seats.size >= game.max_robots { fail Refused { reason: "that bench is full" } }
   count_arrival(edit bench.joins)
-  bench.players.push(name)
-  next = if bench.players.size < game.min_robots {
+  bench.seats.push(name)
+  next = if bench.seats.size < game.min_robots {
     "Wait for another player, or type add easy or add hard."
   } else {
     "Type start when you're ready."
   }
 
-  news = "{name} joins bench {bench_name}. Here now: {bench.players.join(", ")}.\n{next}"
+  news = "{name} joins bench {bench_name}. Here now: {bench.seats.join(", ")}.\n{next}"
   @announce(edit tx, bench_name, news)
 }
 
@@ -502,7 +502,7 @@ fn Workshop.leave(edit self, edit tx: Tx, name: Str, bench_name: Str) {
   if seat == mover {
     if state.shift() != shift { @announce(edit tx, bench_name, referee.new_shift(state)) }
     @call_next_turn(edit tx, bench_name)
-  } else if was_arm_out and @players.has(state.robots[mover].name) {
+  } else if was_arm_out and @people.has(state.robots[mover].name) {
     // The mover's list was made with that arm in the way. Their clock runs on.
     @tell(edit tx, state.robots[mover].name, referee.briefing(state, mover))
   }
@@ -511,11 +511,11 @@ fn Workshop.leave(edit self, edit tx: Tx, name: Str, bench_name: Str) {
 // Takes a person from the bench, which goes too if they were its last. The game is left alone.
 fn Workshop.unseat(edit self, edit tx: Tx, name: Str, bench_name: Str) {
   @announce(edit tx, bench_name, "{name} leaves bench {bench_name}.")
-  presence = @players.at(name).presence
-  if presence is :away(_) { @players.remove(name) } else { @players.put(name, Player { presence }) }
+  presence = @people.at(name).presence
+  if presence is :away(_) { @people.remove(name) } else { @people.put(name, Person { presence }) }
   edit bench = @benches.at_to_edit(bench_name)
-  bench.players.retain(player => player != name)
-  bench.talk.leave(name)
+  bench.seats.retain(player => player != name)
+  bench.pace.leave(name)
   if bench.people().is_empty() {
     @benches.remove(bench_name)
     @computer_turns.remove(bench_name)
@@ -525,14 +525,12 @@ fn Workshop.unseat(edit self, edit tx: Tx, name: Str, bench_name: Str) {
 fn Workshop.start(edit self, edit tx: Tx, bench_name: Str) fails Refused {
   edit bench = @benches.at_to_edit(bench_name)
   if bench.game is not none { fail Refused { reason: "the game has already started" } }
-  if bench.players.size < game.min_robots {
-    fail Refused { reason: "a game needs a second player" }
-  }
+  if bench.seats.size < game.min_robots { fail Refused { reason: "a game needs a second player" } }
 
-  state = Game.new(bench.players, Random.bytes(8).load_le64(0))
+  state = Game.new(bench.seats, Random.bytes(8).load_le64(0))
   picture = drawing.whole(state)
   bench.game = state
-  first = copy bench.players[0]
+  first = copy bench.seats[0]
   people = bench.people()
   @announce(edit tx, bench_name, "The game begins. You have {@turn_time} for each turn.")
 
@@ -549,7 +547,7 @@ fn Workshop.give_key(edit self, edit tx: Tx, name: Str) {
     name,
     "If you're cut off, connect again and give your name as: {name} {fresh.text}",
   )
-  edit player = @players.at_to_edit(name)
+  edit player = @people.at_to_edit(name)
   player.key = fresh
   player.returns = Window.new()
 }
@@ -597,19 +595,19 @@ fn Workshop.end_game(edit self, edit tx: Tx, bench_name: Str, state: Game) {
 
   // The next player goes first in the next game. If this game's first has left, they already do.
   bench = copy @benches.at(bench_name)
-  next = if bench.players[0] == state.robots[0].name { 1 } else { 0 }
-  players = bench.players[next..] + bench.players[..next]
+  next = if bench.seats[0] == state.robots[0].name { 1 } else { 0 }
+  players = bench.seats[next..] + bench.seats[..next]
   @benches.put(bench_name, Bench {
-    players,
+    seats: players,
     computers: bench.computers,
     last_game_ended: Clock.monotonic(),
     joins: bench.joins,
-    talk: bench.talk,
+    pace: bench.pace,
   })
 
   for player in bench.people() {
-    @players.at_to_edit(player).key = none
-    if @players.at(player).presence is :away(_) { @unseat(edit tx, player, bench_name) }
+    @people.at_to_edit(player).key = none
+    if @people.at(player).presence is :away(_) { @unseat(edit tx, player, bench_name) }
   }
 }
 
@@ -697,7 +695,7 @@ fn Workshop.pass_if_late(edit self, edit tx: Tx, bench_name: Str, now: Monotonic
   news = referee.make(edit state, seat, :pass) catch _ { panic("a robot can pass on its turn") }
   robot = copy state.robots[seat]
   var must_leave = false
-  if edit @players.at_to_edit(robot.name).presence is :away(timeouts) {
+  if edit @people.at_to_edit(robot.name).presence is :away(timeouts) {
     timeouts += 1
     must_leave = timeouts == max_timeouts_away or not robot.is_working()
   }
@@ -715,7 +713,7 @@ fn Workshop.announce(edit self, edit tx: Tx, bench_name: Str, news: Str) {
 
 // Until this time, a player's silence isn't held against them. They're sent news when it changes.
 pub fn Workshop.excused_until(self, session: Session) -> MonotonicTime {
-  bench = @benches.at(@players.get(session.name)?.bench else return MonotonicTime.distant_past())
+  bench = @benches.at(@people.get(session.name)?.bench else return MonotonicTime.distant_past())
   if bench.game is none { bench.last_game_ended } else { MonotonicTime.distant_future() }
 }
 
@@ -742,7 +740,7 @@ pub fn Workshop.refuse(edit self, edit tx: Tx, session: Session, refused: Refuse
 
 // Nothing is kept for a player who's away.
 pub fn Workshop.tell(edit self, edit tx: Tx, name: Str, message: Str) {
-  if @players.at(name).presence is :connected(id) { @post(edit tx, id, message) }
+  if @people.at(name).presence is :connected(id) { @post(edit tx, id, message) }
 }
 
 fn Workshop.dismiss(edit self, edit tx: Tx, id: SessionId, goodbye: Str) {

@@ -5,7 +5,7 @@ import ./model
 
 fn session_of(name: Str) -> Session {
   :connected(id) =
-    shared_state.read(Shared, shop => shop.players.at(name).presence) else panic("{name} is away")
+    shared_state.read(Shared, shop => shop.people.at(name).presence) else panic("{name} is away")
   Session { name, id }
 }
 
@@ -201,7 +201,7 @@ test "whatever happens at a bench, the mover's last list is still right, and no 
 }
 
 fn key_of(name: Str) -> Text? {
-  shared_state.read(Shared, shop => copy shop.players.at(name).key)?.text
+  shared_state.read(Shared, shop => copy shop.people.at(name).key)?.text
 }
 
 fn return_with(name: Str, given: Str) -> Session {
@@ -441,7 +441,7 @@ test "through any drops and returns, the seats, the game and its clock agree wit
 
   expect shared_state.read(
     Shared,
-    shop => shop.players.size() + shop.benches.size() + shop.outboxes.size() + shop.sockets.size(),
+    shop => shop.people.size() + shop.benches.size() + shop.outboxes.size() + shop.sockets.size(),
   ) == 0
 }
 
@@ -476,7 +476,7 @@ test "whatever people do, a game is always waiting for a clock or for the comput
   lines = ["join oak", "add easy", "add hard", "remove easy-1", "start", "pass", "pass", "pass"]
   for _ in 0..400 {
     name = ["ann", "bob"][rng.below(2)]
-    match shared_state.read(Shared, shop => shop.players.get(name)?.presence) {
+    match shared_state.read(Shared, shop => shop.people.get(name)?.presence) {
       none => connect(name)
       some(:away(_)) => if rng.below(10) == 0 {
         _ = return_with(name, key_of(name) else panic("the key is gone"))
@@ -497,7 +497,7 @@ test "whatever people do, a game is always waiting for a clock or for the comput
     if rng.below(2) == 0 { let_computer_move() }
 
     bench = shared_state.read(Shared, shop => copy shop.benches.get("oak")) else Bench {}
-    expect bench.players.is_empty() or bench.players.any(player => not player.contains("-"))
+    expect bench.seats.is_empty() or bench.seats.any(player => not player.contains("-"))
     mover = bench.game.map(state => state.robots[state.turn() else panic("the game is over")].name)
     expect is_computer_called() == (mover?.contains("-") == true)
     expect (bench.turn_ends is not none) == (mover?.contains("-") == false)
