@@ -13,14 +13,33 @@ fn connect(name: Str) {
   _ = shared_state.change(Shared, (shop, tx) => shop.enter(edit tx, name))
 }
 
-fn disconnect(name: Str) {
-  session = session_of(name)
+fn end_session(session: Session) {
   shared_state.change(Shared, (shop, tx) => shop.exit(edit tx, session))
 }
 
-fn run_line(name: Str, line: Str) {
-  session = session_of(name)
-  shared_state.change(Shared, (shop, tx) => shop.run(edit tx, session, command.parse(line)))
+fn disconnect(name: Str) { end_session(session_of(name)) }
+
+fn key_of(name: Str) -> Text? {
+  shared_state.read(Shared, shop => copy shop.people.at(name).key)?.text
+}
+
+fn return_with(name: Str, given: Str) -> Session {
+  shared_state.change(Shared, (shop, tx) => shop.come_back(edit tx, name, given))
+}
+
+fn run_command(session: Session, asked: Command) {
+  shared_state.change(Shared, (shop, tx) => shop.run(edit tx, session, asked))
+}
+
+fn run_line(name: Str, line: Str) { run_command(session_of(name), command.parse(line)) }
+
+fn refusal_of(name: Str, line: Str) -> Refused? {
+  run_line(name, line) catch e { return e }
+  none
+}
+
+fn send_news(name: Str, news: Str) {
+  shared_state.change(Shared, (shop, tx) => shop.tell(edit tx, name, news))
 }
 
 fn heard_by(name: Str) -> Text {
@@ -37,6 +56,37 @@ fn gather(names: [Str]) {
   }
 }
 
+// Starts a game at the bench that this seed strews, where `start` would pick one at random.
+fn begin(names: [Text], seed: u64) {
+  gather(names.map(name => name[..]))
+  shared_state.change(Shared, (shop, tx) => {
+    shop.benches.at_to_edit("oak").game = Game.new(names, seed)
+    for name in names { shop.give_key(edit tx, name) }
+    shop.call_next_turn(edit tx, "oak")
+  })
+}
+
+fn game_at_oak() -> Game? {
+  shared_state.read(Shared, shop => copy (try shop.benches.get("oak")).game)
+}
+
+// Does for oak what the clock would, if it had found that bench late at this time.
+fn check_clock_at(time: MonotonicTime) {
+  shared_state.change(Shared, (shop, tx) => shop.pass_if_late(edit tx, "oak", time))
+}
+
+fn is_computer_called() -> Bool {
+  shared_state.read(Shared, shop => shop.computer_turns.has("oak"))
+}
+
+fn let_computer_move() {
+  shared_state.change(Shared, (shop, tx) => shop.move_computer(edit tx, "oak", computer.choose))
+}
+
+fn let_computers_move() {
+  while is_computer_called() { let_computer_move() }
+}
+
 test "a move that beats the clock to a late bench doesn't cost the next player a turn"
     with Shared = new(3m) {
   gather(["ann", "bob"])
@@ -46,7 +96,7 @@ test "a move that beats the clock to a late bench doesn't cost the next player a
   has_moved = each(false, true)
   if has_moved { run_line("ann", "pass") }
   _ = heard_by("ann")
-  shared_state.change(Shared, (shop, tx) => shop.pass_if_late(edit tx, "oak", found_late_at))
+  check_clock_at(found_late_at)
   expect heard_by("ann")
     == if has_moved { "" } else { "ann has run out of time.\nann passes.\nIt's bob's turn.\n" }
 }
@@ -58,7 +108,7 @@ test "the clock leaves alone a late bench that has just emptied" with Shared = n
   found_late_at = Clock.monotonic()
   for name in ["ann", "bob"] { run_line(name, "leave") }
   _ = heard_by("bob")
-  shared_state.change(Shared, (shop, tx) => shop.pass_if_late(edit tx, "oak", found_late_at))
+  check_clock_at(found_late_at)
   run_line("bob", "benches")
   expect heard_by("bob") == "There are no benches yet. Type join NAME to set one up.\n"
 }
@@ -81,24 +131,12 @@ test "64 KB of messages may wait for a player, and nothing follows the goodbye"
   gather(["ann"])
   _ = heard_by("ann")
   backlog = "x".repeat(64 * 1024 - 2)
-  for message in [backlog, "y", "z", "unheard"] {
-    shared_state.change(Shared, (shop, tx) => shop.tell(edit tx, "ann", message))
-  }
+  for message in [backlog, "y", "z", "unheard"] { send_news("ann", message) }
 
   session = session_of("ann")
   outbox = shared_state.change(Shared, (shop, _) => shop.take_outbox(session))
   expect outbox.text.strip_prefix(backlog) == "\ny\nYou fell too far behind. Goodbye.\n"
   expect outbox.is_last
-}
-
-// Starts a game at the bench that this seed strews, where `start` would pick one at random.
-fn begin(names: [Text], seed: u64) {
-  gather(names.map(name => name[..]))
-  shared_state.change(Shared, (shop, tx) => {
-    shop.benches.at_to_edit("oak").game = Game.new(names, seed)
-    for name in names { shop.give_key(edit tx, name) }
-    shop.call_next_turn(edit tx, "oak")
-  })
 }
 
 test "a player whose way is cleared by a departure is sent a new list, and gets no more time"
@@ -123,13 +161,8 @@ test "a player whose way is cleared by a departure is sent a new list, and gets 
   expect heard_by("cy") == "bob leaves bench oak.\n"
 
   _ = tasks.sleep(1m)
-  now = Clock.monotonic()
-  shared_state.change(Shared, (shop, tx) => shop.pass_if_late(edit tx, "oak", now))
+  check_clock_at(Clock.monotonic())
   expect heard_by("ann").starts_with("ann has run out of time.\n")
-}
-
-fn game_at_oak() -> Game? {
-  shared_state.read(Shared, shop => copy (try shop.benches.get("oak")).game)
 }
 
 // Returns the last list of what's in reach: its heading, and the indented lines that follow.
@@ -180,10 +213,7 @@ test "whatever happens at a bench, the mover's last list is still right, and no 
         leaver = names.remove(rng.below(names.size))
         run_line(leaver, if rng.below(2) == 0 { "leave" } else { "quit" })
       }
-      2 => {
-        later = Clock.monotonic() + 3m
-        shared_state.change(Shared, (shop, tx) => shop.pass_if_late(edit tx, "oak", later))
-      }
+      2 => check_clock_at(Clock.monotonic() + 3m)
       3 => {
         // The mover is cut off, and returns to an empty screen. A rival may leave meanwhile.
         disconnect(mover.name)
@@ -198,26 +228,6 @@ test "whatever happens at a bench, the mover's last list is still right, and no 
       else => play_some_move(mover, list, edit rng)
     }
   }
-}
-
-fn key_of(name: Str) -> Text? {
-  shared_state.read(Shared, shop => copy shop.people.at(name).key)?.text
-}
-
-fn return_with(name: Str, given: Str) -> Session {
-  shared_state.change(Shared, (shop, tx) => shop.come_back(edit tx, name, given))
-}
-
-fn is_computer_called() -> Bool {
-  shared_state.read(Shared, shop => shop.computer_turns.has("oak"))
-}
-
-fn let_computer_move() {
-  shared_state.change(Shared, (shop, tx) => shop.move_computer(edit tx, "oak", computer.choose))
-}
-
-fn let_computers_move() {
-  while is_computer_called() { let_computer_move() }
 }
 
 type Stranger = eve | mal
@@ -283,11 +293,6 @@ test "only joins that are accepted count, each for ten seconds, even if a game c
   expect refusal_of("eve", "join oak") == too_many
 }
 
-fn refusal_of(name: Str, line: Str) -> Refused? {
-  run_line(name, line) catch e { return e }
-  none
-}
-
 // A model of who holds each seat, written from the rules in NOTES.md. Its game and its clock hear
 // only of moves, timeouts and departures, so a drop or a return that changed either would show.
 data Seat {
@@ -316,7 +321,7 @@ fn Seating.depart(edit self, at: Size) {
 
 fn Seating.drop_line(edit self, at: Size) {
   session = @seats[at].session.take() else return
-  shared_state.change(Shared, (shop, tx) => shop.exit(edit tx, session))
+  end_session(session)
   if not @seats[at].has_left and not @game.robots[at].is_working() { @depart(at) }
 }
 
@@ -345,10 +350,10 @@ fn Seating.use_replaced(edit self, edit rng: random.Rng) {
   if @replaced.is_empty() { return }
   session = @replaced.remove(rng.below(@replaced.size))
   asked = command.parse(["pass", "leave", "quit"][rng.below(3)])
-  shared_state.change(Shared, (shop, tx) => shop.run(edit tx, session, asked))
+  run_command(session, asked)
   outbox = shared_state.change(Shared, (shop, _) => shop.take_outbox(session))
   expect outbox.is_last and outbox.text.ends_with("from somewhere else. Goodbye.\n")
-  shared_state.change(Shared, (shop, tx) => shop.exit(edit tx, session))
+  end_session(session)
 }
 
 fn Seating.take_turn(edit self, mover: Size) {
@@ -356,7 +361,7 @@ fn Seating.take_turn(edit self, mover: Size) {
   listed = model.entries("{referee.answer(@game, mover, :reach)}\n")
   move: Move = if listed.first() is some(entry) { :go_to(entry.square) } else { :pass }
   session = session_of(@seats[mover].name)
-  shared_state.change(Shared, (shop, tx) => shop.run(edit tx, session, :make(move)))
+  run_command(session, :make(move))
   _ = referee.make(edit @game, mover, move)
   @turn_ends = Clock.monotonic() + model_turn_time
 }
@@ -364,7 +369,7 @@ fn Seating.take_turn(edit self, mover: Size) {
 fn Seating.let_time_pass(edit self, mover: Size, time: Duration) {
   _ = tasks.sleep(time)
   now = Clock.monotonic()
-  shared_state.change(Shared, (shop, tx) => shop.pass_if_late(edit tx, "oak", now))
+  check_clock_at(now)
   if now < @turn_ends { return }
   @game.pass(mover)
   @turn_ends = now + model_turn_time
@@ -464,8 +469,7 @@ test "nobody can move for a computer player, and its time never runs out" with S
     expect refusal_of("ann", line) == Refused { reason: "it isn't your turn" }
   }
 
-  later = Clock.monotonic() + 1h
-  shared_state.change(Shared, (shop, tx) => shop.pass_if_late(edit tx, "oak", later))
+  check_clock_at(Clock.monotonic() + 1h)
   expect heard_by("ann") == ""
 }
 
@@ -492,8 +496,7 @@ test "whatever people do, a game is always waiting for a clock or for the comput
     }
 
     _ = tasks.sleep(1s)
-    now = Clock.monotonic()
-    shared_state.change(Shared, (shop, tx) => shop.pass_if_late(edit tx, "oak", now))
+    check_clock_at(Clock.monotonic())
     if rng.below(2) == 0 { let_computer_move() }
 
     bench = shared_state.read(Shared, shop => copy shop.benches.get("oak")) else Bench {}
@@ -532,7 +535,7 @@ test "someone who's far behind hears their own talk, which doesn't get them told
   _ = heard_by("cy")
   backlog = "x".repeat(32 * 1024)
   for notice in ["You're too far behind, and are missing some talk.\n", ""] {
-    shared_state.change(Shared, (shop, tx) => shop.tell(edit tx, "cy", backlog))
+    send_news("cy", backlog)
     for name in ["ann", "cy", "ann"] { run_line(name, "say hi") }
     expect heard_by("cy") == "{backlog}\n{notice}cy says: hi\n"
     run_line("cy", "say What?")
