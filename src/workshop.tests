@@ -3,37 +3,37 @@ import random
 import sim
 import ./model
 
-fn session_of(name: Str) -> Session {
+pub fn session_of(name: Str) -> Session {
   :connected(id) =
     shared_state.read(Shared, shop => shop.people.at(name).presence) else panic("{name} is away")
   Session { name, id }
 }
 
-fn connect(name: Str) {
+pub fn connect(name: Str) {
   _ = shared_state.change(Shared, (shop, tx) => shop.enter(edit tx, name))
 }
 
-fn end_session(session: Session) {
+pub fn end_session(session: Session) {
   shared_state.change(Shared, (shop, tx) => shop.exit(edit tx, session))
 }
 
-fn disconnect(name: Str) { end_session(session_of(name)) }
+pub fn disconnect(name: Str) { end_session(session_of(name)) }
 
-fn key_of(name: Str) -> Text? {
+pub fn key_of(name: Str) -> Text? {
   shared_state.read(Shared, shop => copy shop.people.at(name).key)?.text
 }
 
-fn return_with(name: Str, given: Str) -> Session {
+pub fn return_with(name: Str, given: Str) -> Session {
   shared_state.change(Shared, (shop, tx) => shop.come_back(edit tx, name, given))
 }
 
-fn run_command(session: Session, asked: Command) {
+pub fn run_command(session: Session, asked: Command) {
   shared_state.change(Shared, (shop, tx) => shop.run(edit tx, session, asked))
 }
 
-fn run_line(name: Str, line: Str) { run_command(session_of(name), command.parse(line)) }
+pub fn run_line(name: Str, line: Str) { run_command(session_of(name), command.parse(line)) }
 
-fn refusal_of(name: Str, line: Str) -> Refused? {
+pub fn refusal_of(name: Str, line: Str) -> Refused? {
   run_line(name, line) catch e { return e }
   none
 }
@@ -42,14 +42,14 @@ fn send_news(name: Str, news: Str) {
   shared_state.change(Shared, (shop, tx) => shop.tell(edit tx, name, news))
 }
 
-fn heard_by(name: Str) -> Text {
+pub fn heard_by(name: Str) -> Text {
   session = session_of(name)
   text = shared_state.change(Shared, (shop, _) => shop.take_outbox(session)).text
   shared_state.change(Shared, (shop, _) => shop.note_written(session))
   text
 }
 
-fn gather(names: [Str]) {
+pub fn gather(names: [Str]) {
   for name in names {
     connect(name)
     run_line(name, "join oak")
@@ -66,12 +66,23 @@ fn begin(names: [Text], seed: u64) {
   })
 }
 
-fn game_at_oak() -> Game? {
+pub fn game_at_oak() -> Game? {
   shared_state.read(Shared, shop => copy (try shop.benches.get("oak")).game)
 }
 
+pub fn turn_end_at_oak() -> MonotonicTime? {
+  shared_state.read(Shared, shop => shop.benches.get("oak")?.turn_ends)
+}
+
+pub fn row_count() -> Int {
+  shared_state.read(
+    Shared,
+    shop => shop.people.size() + shop.benches.size() + shop.outboxes.size() + shop.sockets.size(),
+  )
+}
+
 // Does for oak what the clock would, if it had found that bench late at this time.
-fn check_clock_at(time: MonotonicTime) {
+pub fn check_clock_at(time: MonotonicTime) {
   shared_state.change(Shared, (shop, tx) => shop.pass_if_late(edit tx, "oak", time))
 }
 
@@ -293,163 +304,6 @@ test "only joins that are accepted count, each for ten seconds, even if a game c
   expect refusal_of("eve", "join oak") == too_many
 }
 
-// A model of who holds each seat, written from the rules in NOTES.md. Its game and its clock hear
-// only of moves, timeouts and departures, so a drop or a return that changed either would show.
-data Seat {
-  name: Text,
-  key: Text,
-  session: Session?,
-  has_left: Bool = false,
-  timeouts: Int = 0,
-  returns: List<MonotonicTime> = [],
-}
-
-data Seating {
-  game: Game,
-  turn_ends: MonotonicTime,
-  seats: List<Seat>,
-  replaced: List<Session> = [],  // connections that were taken over, and haven't ended yet
-}
-
-const model_turn_time = 5s
-
-fn Seating.depart(edit self, at: Size) {
-  @seats[at].has_left = true
-  if @game.turn() == at { @turn_ends = Clock.monotonic() + model_turn_time }
-  @game.retire(at)
-}
-
-fn Seating.drop_line(edit self, at: Size) {
-  session = @seats[at].session.take() else return
-  end_session(session)
-  if not @seats[at].has_left and not @game.robots[at].is_working() { @depart(at) }
-}
-
-fn Seating.try_key(edit self, at: Size, owner: Size) {
-  seat = copy @seats[at]
-  now = Clock.monotonic()
-  expected = if seat.has_left or owner != at or @game.turn() is none {
-    "that name and key don't match"
-  } else if seat.returns.count(time => now - time < 10s) == 10 {
-    "too many comings and goings"
-  } else {
-    "accepted"
-  }
-
-  session = return_with(seat.name, @seats[owner].key) catch e {
-    expect e.reason.starts_with(expected)
-    return
-  }
-
-  expect expected == "accepted"
-  if seat.session is some(earlier) { @replaced.push(earlier) }
-  @seats[at] = Seat { ..seat, session, timeouts: 0, returns: seat.returns + [now] }
-}
-
-fn Seating.use_replaced(edit self, edit rng: random.Rng) {
-  if @replaced.is_empty() { return }
-  session = @replaced.remove(rng.below(@replaced.size))
-  asked = command.parse(["pass", "leave", "quit"][rng.below(3)])
-  run_command(session, asked)
-  outbox = shared_state.change(Shared, (shop, _) => shop.take_outbox(session))
-  expect outbox.is_last and outbox.text.ends_with("from somewhere else. Goodbye.\n")
-  end_session(session)
-}
-
-fn Seating.take_turn(edit self, mover: Size) {
-  if @seats[mover].session is none { return }
-  listed = model.entries("{referee.answer(@game, mover, :reach)}\n")
-  move: Move = if listed.first() is some(entry) { :go_to(entry.square) } else { :pass }
-  session = session_of(@seats[mover].name)
-  run_command(session, :make(move))
-  _ = referee.make(edit @game, mover, move)
-  @turn_ends = Clock.monotonic() + model_turn_time
-}
-
-fn Seating.let_time_pass(edit self, mover: Size, time: Duration) {
-  _ = tasks.sleep(time)
-  now = Clock.monotonic()
-  check_clock_at(now)
-  if now < @turn_ends { return }
-  @game.pass(mover)
-  @turn_ends = now + model_turn_time
-  if @seats[mover].session is not none { return }
-  @seats[mover].timeouts += 1
-  if @seats[mover].timeouts == 2 or not @game.robots[mover].is_working() { @depart(mover) }
-}
-
-// Also reads what each connection has been sent.
-fn Seating.check(self) {
-  is_over = @game.turn() is none
-  if is_over {
-    expect game_at_oak() is none
-  } else {
-    state = game_at_oak() else panic("the game ended early")
-    expect state.robots == @game.robots and state.to_move == @game.to_move
-    expect drawing.whole(state) == drawing.whole(@game)
-    expect shared_state.read(Shared, shop => shop.benches.at("oak").turn_ends) == @turn_ends
-  }
-
-  for seat in @seats {
-    is_taken = shared_state.read(Shared, shop => shop.is_taken(seat.name))
-    expect is_taken == (seat.session is not none or not (seat.has_left or is_over))
-    session = seat.session else continue
-    expect session_of(seat.name) == session
-    heard = heard_by(seat.name)
-    expect @seats.all(other => other.name == seat.name or not heard.contains(other.key))
-  }
-}
-
-test "through any drops and returns, the seats, the game and its clock agree with a model" (
-  seed: u64,
-) with Shared = new(model_turn_time) {
-  set_time_limit(120s)
-  var rng = random.new(seed)
-  names = ["ann", "bob", "cy", "dee"][..2 + rng.below(3)]
-  gather(names)
-  run_line("ann", "start")
-  var seating = Seating {
-    game: game_at_oak() else panic("no game began"),
-    turn_ends: Clock.monotonic() + model_turn_time,
-    seats: names.map(name => Seat {
-      name,
-      key: key_of(name) else panic("no key was made"),
-      session: session_of(name),
-    }),
-  }
-
-  while seating.game.turn() is some(mover) {
-    at = rng.below(names.size)
-    match rng.below(40) {
-      0 => if seating.seats[at].session is not none and not seating.seats[at].has_left {
-        run_line(names[at], "leave")
-        seating.depart(at)
-      }
-      1 => for _ in 0..8 { seating.try_key(at, at) }
-      2..=7 => seating.try_key(at, at)
-      8..=10 => seating.try_key(at, rng.below(names.size))
-      11..=16 => seating.drop_line(at)
-      17..=20 => seating.use_replaced(edit rng)
-      21..=28 => seating.take_turn(mover)
-      else => seating.let_time_pass(mover, 1s * rng.below(7))
-    }
-
-    seating.check()
-  }
-
-  // The game's keys are dead, and nothing is left once every connection has ended.
-  while not seating.replaced.is_empty() { seating.use_replaced(edit rng) }
-  for at in 0..names.size {
-    seating.try_key(at, at)
-    seating.drop_line(at)
-  }
-
-  expect shared_state.read(
-    Shared,
-    shop => shop.people.size() + shop.benches.size() + shop.outboxes.size() + shop.sockets.size(),
-  ) == 0
-}
-
 test "a computer player that panics as it chooses passes, and the game goes on"
     with Shared = new(3m) {
   sim.allow_panics(1)
@@ -540,62 +394,6 @@ test "someone who's far behind hears their own talk, which doesn't get them told
     expect heard_by("cy") == "{backlog}\n{notice}cy says: hi\n"
     run_line("cy", "say What?")
     expect heard_by("cy") == "cy says: What?\n"
-  }
-}
-
-// One person's time at the bench, in a model of the pace of talk. `joined` and `left` count steps.
-data Stay { name: Text, joined: Int, left: Int? = none, said: List<MonotonicTime> = [] }
-
-fn count_recent(times: [MonotonicTime]) -> Int {
-  now = Clock.monotonic()
-  times.count(time => now - time < 10s)
-}
-
-fn try_to_say(edit stays: List<Stay>, at: Size) {
-  charged = stays.filter(stay => stay.left is some(left) and left < stays[at].joined) + [stays[at]]
-  is_allowed = charged.sum(stay => count_recent(stay.said)) < 5
-  refusal = refusal_of(stays[at].name, "say hi")
-  if refusal is none { stays[at].said.push(Clock.monotonic()) }
-  expect refusal?.reason
-    == if is_allowed { none } else { "too much talk. Try again in a few seconds" }
-}
-
-test "whoever comes and goes, talk agrees with a model, and my rivals get 15 messages in all" (
-  seed: u64,
-) with Shared = new(3m) {
-  set_time_limit(120s)
-  var rng = random.new(seed), heard_at = List<MonotonicTime>()
-  var stays: List<Stay> = [Stay { name: "vi", joined: 0 }]
-  names = ["vi", "ann", "bob", "cy", "dee"]
-  for name in names { connect(name) }
-  run_line("vi", "join oak")
-  for step in 1..=200 {
-    _ = tasks.sleep(250ms * rng.below(3))
-    name = names[rng.below(names.size)]
-    at = stays.find_where(stay => stay.name == name and stay.left is none) else {
-      if refusal_of(name, "join oak") is none { stays.push(Stay { name, joined: step }) }
-      continue
-    }
-
-    match rng.below(12) {
-      0 | 1 | 2 if name != "vi" => {
-        run_line(name, "quit")
-        disconnect(name)
-        connect(name)
-        stays[at].left = step
-      }
-      3 => _ = refusal_of(name, "start")
-      4 | 5 => while game_at_oak() is some(state) {
-        run_line(state.robots[state.turn() else panic("the game is over")].name, "pass")
-      }
-      6 => if key_of(name) is some(own) { _ = return_with(name, own) }
-      else => for _ in 0..=rng.below(4) { try_to_say(edit stays, at) }
-    }
-
-    heard = heard_by("vi")
-    heard_at.grow_by(heard.count(" says: ") - heard.count("vi says: "), Clock.monotonic())
-    expect count_recent(heard_at) <= 15
-    for other in names { _ = heard_by(other) }
   }
 }
 
