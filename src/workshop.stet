@@ -1,5 +1,7 @@
 // The state that all connections share. A change runs on a draft, so if it fails or panics, the
 // state stays as it was and the other connections carry on.
+part workshop/sessions, workshop/seating
+
 import net
 import rate_limit { Window }
 import shared_state { KeyQueue, SharedState, Table, Tx, Visitor }
@@ -21,11 +23,7 @@ const max_outbox_size = 64 << 10
 const max_backlog_for_talk = 32 << 10
 const missed_talk_notice = "You're too far behind, and are missing some talk."
 
-// Each arrival is news for a whole bench, so without this a stranger could fill those outboxes.
-const arrival_limit = rate_limit.WindowLimit { n: 10, per: 10s }
-
 const max_timeouts_away = 2
-const max_benches_listed = 50
 const output_added = tasks.Notify.new()
 const computer_called = tasks.Notify.new()
 
@@ -42,52 +40,11 @@ pub data Outbox {
   is_missing_talk: Bool = false,  // They've been told so, and have heard nobody else since.
 }
 
-// Names are used again, but this never is.
-type SessionId = Int
-
-// One connection, from when its player has given their name.
-pub type Session { name: Text, id: SessionId }
-
 // How many bytes each of these sessions' sockets has yet to deliver.
 pub type InTransit = Map<SessionId, Int>
 
-// Only a player whose robot is working in a game can be away. `timeouts` counts their turns that
-// have timed out since they were cut off.
-type Presence = connected(SessionId) | away(timeouts: Int)
-
-// A player has a key only while there's a game at their bench. `returns` counts its uses.
-type Person {
-  presence: Presence,
-  bench: Text? = none,
-  key: Key? = none,
-  returns: Window = Window.new(),
-}
-
-// It belongs to its bench and is never a Person, so no name or key can get control of it. Its name
-// has a hyphen, which a person's can't.
-type Computer { name: Text, level: Level }
-
 // Within one turn, only a fitting or a departure changes the position, and both show in `robots`.
 data Position { round: Int, seat: Size, robots: List<Robot> }
-
-// A bench lasts as long as a person is at it. Its players are in the order of their seats.
-// Nobody joins during a game, so each of them has the robot of the same name.
-type Bench {
-  seats: List<Text> = [],
-  computers: List<Computer> = [],  // the players that aren't people, in the order they were added
-  game: Game? = none,
-  turn_ends: MonotonicTime? = none,     // Only a person's turn has an end.
-  last_hint: (Position, Text)? = none,  // in this game
-  last_game_ended: MonotonicTime = MonotonicTime.distant_past(),
-  joins: Window = Window.new(),
-  pace: Pace = Pace.new(),
-}
-
-fn Bench.level_of(self, name: Str) -> Level? {
-  @computers.first_where(each => each.name == name)?.level
-}
-
-fn Bench.people(self) -> List<Text> { @seats.filter(name => @level_of(name) is none) }
 
 pub type Workshop {
   turn_time: Duration,
@@ -119,114 +76,8 @@ pub fn new(turn_time: Duration) -> SharedState<Workshop> {
   shared_state.new(Workshop { turn_time }, Workshop.visit_tables)
 }
 
-pub fn Workshop.enter(edit self, edit tx: Tx, name: Str) -> Session fails Refused {
-  // A name alone never gets a player who's there already, even one who's away.
-  claim fails == (old @people).has(name)
-  claim if fails { identical(self, old self) }
-  claim @leaves_other_people(old self, name)
-
-  if @people.has(name) { fail Refused { reason: "that name is taken. Try another" } }
-  session = @open_session(name)
-  @people.put(name, Person { presence: :connected(session.id) })
-  @tell(edit tx, name, "Hello, {name}. Type rules, help, or join NAME to go to a bench.")
-  session
-}
-
-// Gives a player's robot to a new connection, and takes it from any that still has it.
-pub fn Workshop.come_back(edit self, edit tx: Tx, name: Str, given: Str) -> Session fails Refused {
-  // It takes that player's own key, and any other changes nothing.
-  claim if not (old self).has_key(name, given) { fails and identical(self, old self) }
-
-  // No game, no clock and no other player is touched.
-  claim identical(@benches, old @benches) and @leaves_other_people(old self, name)
-
-  // Only the new connection is then in control.
-  claim if succeeds {
-    result.name == name
-      and @people.get(name)?.presence == :connected(result.id)
-      and result.id == old @next_session
-      and @next_session == result.id + 1
-  }
-
-  if not (@people.get(name)?.key is some(expected) and expected.matches(given)) {
-    fail Refused { reason: "that name and key don't match. Try another" }
-  }
-
-  count_arrival(edit @people.at_to_edit(name).returns)
-  session = @open_session(name)
-  edit player = @people.at_to_edit(name)
-  bench_name = copy player.bench else panic("a player with a key is at a bench")
-  if replace(edit player.presence, :connected(session.id)) is :connected(earlier) {
-    @dismiss(edit tx, earlier, "You've connected from somewhere else. Goodbye.")
-  }
-
-  @announce(edit tx, bench_name, "{name} is back.")
-  state = @benches.at(bench_name).game else panic("a player with a key is in a game")
-  if state.turn() != seat_of(state, name) { @tell(edit tx, name, drawing.whole(state)) }
-  @tell(edit tx, name, turn_notice(state, name))
-  session
-}
-
-spec fn Workshop.leaves_other_people(self, was: Workshop, name: Str) -> Bool {
-  every other: Text {
-    other == name or identical(@people.get(other), was.people.get(other))
-  }
-}
-
-spec fn Workshop.has_key(self, name: Str, given: Str) -> Bool {
-  @people.get(name) is some(player) and player.key is some(own) and own.text == given
-}
-
-pub fn Workshop.is_taken(self, name: Str) -> Bool { @people.has(name) }
-
-pub fn Workshop.headcount(self) -> Headcount {
-  Headcount { people: @people.size(), connections: @outboxes.size() }
-}
-
-// Returns false once another connection has taken over, whoever has the name by now.
-fn Workshop.is_in_control(self, session: Session) -> Bool {
-  @people.get(session.name)?.presence == :connected(session.id)
-}
-
-fn Workshop.open_session(edit self, name: Str) -> Session {
-  id = @next_session
-  @next_session += 1
-  @outboxes.put(id, Outbox {})
-  Session { name, id }
-}
-
 pub fn Workshop.note_socket(edit self, session: Session, socket: net.ConnId) {
   @sockets.put(session.id, socket)
-}
-
-// A connection has ended. If its player has a working robot, their seat is kept.
-pub fn Workshop.exit(edit self, edit tx: Tx, session: Session) {
-  // The end of one that has been taken over is nothing to any player or bench.
-  claim if (old @people).get(session.name)?.presence != :connected(session.id) {
-    identical(self, Workshop { ..old self, outboxes: @outboxes, sockets: @sockets })
-  }
-
-  // Being cut off touches no game and no clock.
-  claim if (old self).has_working_robot(session.name) { identical(@benches, old @benches) }
-
-  @outboxes.remove(session.id)
-  @sockets.remove(session.id)
-  if not @is_in_control(session) { return }
-  name = session.name
-  bench_name = copy @people.at(name).bench else return @people.remove(name)
-  @people.at_to_edit(name).presence = :away(0)
-  if @benches.at(bench_name).game is some(state)
-      and state.robots[seat_of(state, name)].is_working() {
-    @announce(edit tx, bench_name, "{name} is cut off.")
-  } else {
-    @leave(edit tx, name, bench_name)
-  }
-}
-
-spec fn Workshop.has_working_robot(self, name: Str) -> Bool {
-  @people.get(name)?.bench is some(bench_name)
-    and @benches.get(bench_name)?.game is some(state)
-    and every robot in state.robots { robot.name != name or robot.is_working() }
 }
 
 pub fn Workshop.run(
@@ -391,103 +242,10 @@ fn Workshop.give_hint(edit self, edit tx: Tx, name: Str) fails Refused {
   @tell(edit tx, name, advice)
 }
 
-fn Workshop.bench_of(self, name: Str) -> Text fails Refused {
-  @people.at(name).bench else fail Refused { reason: "you aren't at a bench. Type join NAME" }
-}
-
 fn no_game() -> Refused { Refused { reason: "the game hasn't started. Type start" } }
 
 fn seat_of(state: Game, name: Str) -> Size {
   state.robots.find_where(robot => robot.name == name) else panic("a player has no robot")
-}
-
-fn Workshop.list_benches(self) -> Text {
-  if @benches.is_empty() {
-    return "There are no benches yet. Type join NAME to set one up."
-  }
-
-  // A list of all the names could be over a connection's memory limit.
-  var names = List<Text>()
-  @benches.each((name, _) => if names.size < max_benches_listed or name < names[names.size - 1] {
-    names.insert(names.partition_point(listed => listed < name), name)
-    names.truncate(max_benches_listed)
-  })
-
-  var lines = names.map(name => {
-    bench = @benches.at(name)
-    "{name}: {bench.seats.join(", ")}{if bench.game is none { "" } else { " (playing)" }}"
-  })
-
-  if @benches.size() > lines.size { lines.push("and {@benches.size() - lines.size} more") }
-  lines.join("\n")
-}
-
-fn Workshop.join(edit self, edit tx: Tx, name: Str, bench_name: Str) fails Refused {
-  if @people.at(name).bench is some(present) {
-    fail Refused { reason: "you're at bench {present}. Type leave first" }
-  }
-
-  edit bench = @benches.get_or_insert(bench_name, Bench {})
-  bench.check_between_games()
-
-  // If the join is then refused, this is dropped with the rest of the draft.
-  if bench.seats.size == game.max_robots and copy bench.computers.last() is some(newest) {
-    @remove_computer(edit tx, newest.name, bench_name)
-  }
-
-  @people.at_to_edit(name).bench = bench_name
-  @benches.at_to_edit(bench_name).pace.join(name)
-  @seat(edit tx, name, bench_name)
-}
-
-fn Bench.check_between_games(self) fails Refused {
-  if @game is not none {
-    fail Refused { reason: "that bench is in the middle of a game" }
-  }
-}
-
-fn Workshop.add_computer(edit self, edit tx: Tx, bench_name: Str, level: Level) fails Refused {
-  edit bench = @benches.at_to_edit(bench_name)
-  bench.check_between_games()
-  var number = 1
-  while bench.seats.has("{level.name}-{number}") { number += 1 }
-  name = "{level.name}-{number}"
-  bench.computers.push(Computer { name, level })
-  @seat(edit tx, name, bench_name)
-}
-
-fn Workshop.remove_computer(edit self, edit tx: Tx, name: Str, bench_name: Str) fails Refused {
-  edit bench = @benches.at_to_edit(bench_name)
-  bench.check_between_games()
-  if bench.level_of(name) is none {
-    fail Refused { reason: "there's no computer player of that name here" }
-  }
-
-  bench.seats.retain(player => player != name)
-  bench.computers.retain(each => each.name != name)
-  @announce(edit tx, bench_name, "{name} leaves bench {bench_name}.")
-}
-
-// Gives the last seat to a person or a computer player.
-fn Workshop.seat(edit self, edit tx: Tx, name: Str, bench_name: Str) fails Refused {
-  edit bench = @benches.at_to_edit(bench_name)
-  if bench.seats.size >= game.max_robots { fail Refused { reason: "that bench is full" } }
-  count_arrival(edit bench.joins)
-  bench.seats.push(name)
-  next = if bench.seats.size < game.min_robots {
-    "Wait for another player, or type add easy or add hard."
-  } else {
-    "Type start when you're ready."
-  }
-
-  news = "{name} joins bench {bench_name}. Here now: {bench.seats.join(", ")}.\n{next}"
-  @announce(edit tx, bench_name, news)
-}
-
-fn count_arrival(edit arrivals: Window) fails Refused {
-  if arrivals.try_take(arrival_limit, Clock.monotonic()) is :wait(_) {
-    fail Refused { reason: "too many comings and goings. Try again in a few seconds" }
-  }
 }
 
 fn Workshop.leave(edit self, edit tx: Tx, name: Str, bench_name: Str) {
@@ -508,20 +266,6 @@ fn Workshop.leave(edit self, edit tx: Tx, name: Str, bench_name: Str) {
   }
 }
 
-// Takes a person from the bench, which goes too if they were its last. The game is left alone.
-fn Workshop.unseat(edit self, edit tx: Tx, name: Str, bench_name: Str) {
-  @announce(edit tx, bench_name, "{name} leaves bench {bench_name}.")
-  presence = @people.at(name).presence
-  if presence is :away(_) { @people.remove(name) } else { @people.put(name, Person { presence }) }
-  edit bench = @benches.at_to_edit(bench_name)
-  bench.seats.retain(player => player != name)
-  bench.pace.leave(name)
-  if bench.people().is_empty() {
-    @benches.remove(bench_name)
-    @computer_turns.remove(bench_name)
-  }
-}
-
 fn Workshop.start(edit self, edit tx: Tx, bench_name: Str) fails Refused {
   edit bench = @benches.at_to_edit(bench_name)
   if bench.game is not none { fail Refused { reason: "the game has already started" } }
@@ -538,18 +282,6 @@ fn Workshop.start(edit self, edit tx: Tx, bench_name: Str) fails Refused {
   for player in people.filter(name => name != first) { @tell(edit tx, player, picture) }
   for player in people { @give_key(edit tx, player) }
   @call_next_turn(edit tx, bench_name)
-}
-
-fn Workshop.give_key(edit self, edit tx: Tx, name: Str) {
-  fresh = Key.new()
-  @tell(
-    edit tx,
-    name,
-    "If you're cut off, connect again and give your name as: {name} {fresh.text}",
-  )
-  edit player = @people.at_to_edit(name)
-  player.key = fresh
-  player.returns = Window.new()
 }
 
 fn Workshop.make_move(edit self, edit tx: Tx, name: Str, move: Move) fails Refused {
@@ -709,12 +441,6 @@ fn Workshop.pass_if_late(edit self, edit tx: Tx, bench_name: Str, now: Monotonic
 
 fn Workshop.announce(edit self, edit tx: Tx, bench_name: Str, news: Str) {
   for player in @benches.at(bench_name).people() { @tell(edit tx, player, news) }
-}
-
-// Until this time, a player's silence isn't held against them. They're sent news when it changes.
-pub fn Workshop.excused_until(self, session: Session) -> MonotonicTime {
-  bench = @benches.at(@people.get(session.name)?.bench else return MonotonicTime.distant_past())
-  if bench.game is none { bench.last_game_ended } else { MonotonicTime.distant_future() }
 }
 
 // Returns what's woken when this session has something to be sent.
