@@ -1,4 +1,5 @@
-// These call the workshop directly, for exact moments and sizes that are hard to hit over a socket.
+// Helpers for the tests in workshop/, which call the workshop directly for exact moments and sizes
+// that are hard to hit over a socket.
 
 pub fn session_of(name: Str) -> Session {
   :connected(id) =
@@ -83,53 +84,4 @@ fn let_computer_move() {
 
 fn let_computers_move() {
   while is_computer_called() { let_computer_move() }
-}
-
-test "64 KB of messages may wait for a player, and nothing follows the goodbye"
-    with Shared = new(3m) {
-  gather(["ann"])
-  _ = heard_by("ann")
-  backlog = "x".repeat(64 * 1024 - 2)
-  for message in [backlog, "y", "z", "unheard"] { send_news("ann", message) }
-
-  session = session_of("ann")
-  outbox = shared_state.change(Shared, (shop, _) => shop.take_outbox(session))
-  expect outbox.text.strip_prefix(backlog) == "\ny\nYou fell too far behind. Goodbye.\n"
-  expect outbox.is_last
-}
-
-test "someone misses others' talk just while over 32 KB is waiting for them, wherever it waits"
-    with Shared = new(3m) {
-  gather(["ann", "bob", "cy"])
-  for name in ["ann", "bob", "cy"] { _ = heard_by(name) }
-  ann = session_of("ann")
-  cy = session_of("cy")
-  notice = "You're too far behind, and are missing some talk.\n"
-
-  // With their line endings, these and the 2 KB in transit come to 32 KB, or a byte more.
-  excess = each(0, 1)
-  backlog = "x".repeat(15 * 1024 - 1)
-  shared_state.change(Shared, (shop, tx) => {
-    shop.tell(edit tx, "cy", backlog)
-    _ = shop.take_outbox(cy)
-    shop.tell(edit tx, "cy", backlog)
-    shop.run(edit tx, ann, command.parse("say one"), Map.of_pairs([(cy.id, 2048 + excess)]))
-  })
-
-  expect heard_by("cy") == "{backlog}\n{if excess == 0 { "ann says: one\n" } else { notice }}"
-  expect heard_by("bob") == "ann says: one\n"
-}
-
-test "someone who's far behind hears their own talk, which doesn't get them told again"
-    with Shared = new(3m) {
-  gather(["ann", "cy"])
-  _ = heard_by("cy")
-  backlog = "x".repeat(32 * 1024)
-  for notice in ["You're too far behind, and are missing some talk.\n", ""] {
-    send_news("cy", backlog)
-    for name in ["ann", "cy", "ann"] { run_line(name, "say hi") }
-    expect heard_by("cy") == "{backlog}\n{notice}cy says: hi\n"
-    run_line("cy", "say What?")
-    expect heard_by("cy") == "cy says: What?\n"
-  }
 }
