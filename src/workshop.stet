@@ -12,7 +12,7 @@ import rate_limit { Window }
 import shared_state { KeyQueue, SharedState, Table, Tx, Visitor }
 import tasks
 import ./capacity { Headcount }
-import ./command { Command, Message, Move, Refused }
+import ./command { Command, Message, Move, Question, Refused }
 import ./computer { Choice }
 import ./drawing
 import ./game { Game, Robot }
@@ -88,10 +88,7 @@ pub fn Workshop.run(
     :start => @start(edit tx, @bench_of(name))
     :say(message) => @say(edit tx, name, message, in_transit, Clock.monotonic())
     :ask(:hint) => @give_hint(edit tx, name)
-    :ask(question) => {
-      state = @benches.at(@bench_of(name)).game else fail no_game()
-      @tell(edit tx, name, referee.answer(state, seat_of(state, name), question))
-    }
+    :ask(question) => @answer(edit tx, name, question)
     :make(move) => @make_move(edit tx, name, move)
   }
 }

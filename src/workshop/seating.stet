@@ -10,10 +10,10 @@ const arrival_limit = rate_limit.WindowLimit { n: 10, per: 10s }
 // has a hyphen, which a person's can't.
 type Computer { name: Text, level: Level }
 
-// A bench lasts as long as a person is at it. Its players are in the order of their seats.
-// Nobody joins during a game, so each of them has the robot of the same name.
+// A bench lasts as long as a person is at it. Nobody joins during a game, so each of its players
+// has the robot of the same name.
 type Bench {
-  seats: List<Text> = [],
+  seats: List<Text> = [],          // the names of its people and its computer players
   computers: List<Computer> = [],  // the players that aren't people, in the order they were added
   game: Game? = none,
   turn_ends: MonotonicTime? = none,     // Only a person's turn has an end.

@@ -109,7 +109,7 @@ test "whatever happens at a bench, the mover's last list is still right, and no 
   var rng = random.new(seed)
   begin(names, seed)
   while game_at_oak() is some(state) {
-    mover = state.robots[state.turn() else panic("a game that's over is cleared away")]
+    mover = state.robots[seat_to_move(state)]
     for name in names { screens.get_or_insert(name, "").add(heard_by(name)) }
     list = last_list(screens.get(mover.name) else panic("the mover has left"))
     run_line(mover.name, "reach")
