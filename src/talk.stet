@@ -6,7 +6,7 @@ import server/listener
 import ./capacity { Headcount }
 import ./command { Refused }
 import ./key
-import ./workshop { InTransit, Session, Shared }
+import ./workshop { Session, Shared }
 
 const max_line_size = 256
 
@@ -30,13 +30,11 @@ fn see_out(session: Session) {
 pub fn handle_connection(edit connection: listener.Connection, limit: Headcount) {
   guest = greet(edit connection, limit)
   session = guest.session
-  socket = connection.socket
-  shared_state.change(Shared, (shop, _) => shop.note_socket(session, socket))
   var last_heard = Clock.monotonic(), typed = List<u8>()
   loop {
-    outbox = shared_state.change(Shared, (shop, _) => shop.take_outbox(session))
-    deliver(edit connection, session, outbox.text)
-    if outbox.is_last { return }
+    delivery = shared_state.change(Shared, (shop, _) => shop.take_delivery(session))
+    deliver(edit connection, session, delivery.text)
+    if delivery.is_last { return }
     connection.mark_idle()
     if not wait_for_input(edit connection, session, last_heard) { continue }
     last_heard = Clock.monotonic()
@@ -53,6 +51,8 @@ pub fn handle_connection(edit connection: listener.Connection, limit: Headcount)
 }
 
 // The listener holds text back while more commands are waiting, and later writes it all together.
+// It doesn't say which `send` does that, so a rise in the socket's count of bytes is the sign that
+// nothing is held back any more, and that it should no longer count toward the outbox's backlog.
 fn deliver(edit connection: listener.Connection, session: Session, text: Str) {
   written_before = Net.bytes_written(connection.socket)
   connection.send(text)
@@ -101,20 +101,8 @@ fn read_more(edit connection: listener.Connection, edit typed: List<u8>) -> List
   line
 }
 
-// A command that's refused changes nothing, since its draft of the state is dropped.
 fn answer(session: Session, line: Str) {
-  {
-    asked = command.parse(line)
-    in_transit: InTransit = if asked is :say(_) {
-      workshop.in_transit_at_bench(session)
-    } else {
-      Map()
-    }
-
-    shared_state.change(Shared, (shop, tx) => shop.run(edit tx, session, asked, in_transit))
-  } catch e {
-    refuse(session, e)
-  }
+  workshop.carry_out(session, command.parse(line)) catch e { refuse(session, e) }
 }
 
 fn refuse(session: Session, refused: Refused) {
@@ -128,7 +116,7 @@ fn greet(edit connection: listener.Connection, limit: Headcount) -> Guest {
     line = connection.read_line(max_line_size).utf8_lossy().trim().lower_ascii()
     has_room = shared_state.read(Shared, shop => shop.headcount().is_below(limit))
     if command.is_name(line) and not has_room { fail listener.EndReason.full }
-    session = sign_in(line) catch e {
+    session = sign_in(line, connection.socket) catch e {
       connection.send("{e.in_words()}\n")
       continue
     }
@@ -138,10 +126,11 @@ fn greet(edit connection: listener.Connection, limit: Headcount) -> Guest {
 }
 
 // Two words may be a name with a key, right or wrong, or just a name that has a space in it.
-fn sign_in(line: Str) -> Session fails Refused {
+fn sign_in(line: Str, socket: net.ConnId) -> Session fails Refused {
   shared_state.change(Shared, (shop, tx) => match line.words().list() {
-    [name] if command.is_name(name) => shop.enter(edit tx, name)
-    [name, word] if key.could_be(word) or shop.is_taken(name) => shop.come_back(edit tx, name, word)
+    [name] if command.is_name(name) => shop.enter(edit tx, name, socket)
+    [name, word] if key.could_be(word) or shop.is_taken(name) =>
+      shop.come_back(edit tx, name, word, socket)
     else => fail Refused { reason: "{command.name_rule}. Try another" }
   })
 }

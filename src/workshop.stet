@@ -17,6 +17,7 @@ import ./computer { Choice }
 import ./drawing
 import ./game { Game, Robot }
 import ./key { Key }
+import ./outbox { Delivery, Outbox }
 import ./pace { Pace }
 import ./referee
 import ./strategy { Level }
@@ -28,7 +29,6 @@ pub type Workshop {
   people: Table<Text, Person> = Table(),
   benches: Table<Text, Bench> = Table(),
   outboxes: Table<SessionId, Outbox> = Table(),
-  sockets: Table<SessionId, net.ConnId> = Table(),
   computer_turns: KeyQueue<Text> = KeyQueue(),  // the benches where a computer player is to move
   next_session: SessionId = 0,
 }
@@ -45,7 +45,6 @@ fn Workshop.visit_tables(edit self, edit visitor: Visitor) {
   @people.visit(edit visitor)
   @benches.visit(edit visitor)
   @outboxes.visit(edit visitor)
-  @sockets.visit(edit visitor)
   @computer_turns.visit(edit visitor)
 }
 
@@ -53,13 +52,13 @@ pub fn new(turn_time: Duration) -> SharedState<Workshop> {
   shared_state.new(Workshop { turn_time }, Workshop.visit_tables)
 }
 
-pub fn Workshop.run(
-  edit self,
-  edit tx: Tx,
-  session: Session,
-  asked: Command,
-  in_transit: InTransit = Map(),
-) fails Refused {
+// A command that's refused does nothing, since its draft of the state is dropped.
+pub fn carry_out(session: Session, asked: Command) fails Refused {
+  if asked is :say(_) { measure_hearers_sockets(session) }
+  shared_state.change(Shared, (shop, tx) => shop.run(edit tx, session, asked))
+}
+
+fn Workshop.run(edit self, edit tx: Tx, session: Session, asked: Command) fails Refused {
   // A connection that has been taken over can do nothing.
   claim if (old @people).get(session.name)?.presence != :connected(session.id) {
     identical(self, old self)
@@ -68,7 +67,7 @@ pub fn Workshop.run(
   // Talk changes no game, no clock and no player.
   claim if asked is :say(_) {
     identical(self, Workshop { ..old self, outboxes: @outboxes, benches: @benches })
-      and @leaves_benches_but_for_talk(old self)
+      and @leaves_benches_but_for_pace(old self)
   }
 
   if not @is_in_control(session) { return }
@@ -86,7 +85,7 @@ pub fn Workshop.run(
     :add(level) => @add_computer(edit tx, @bench_of(name), level)
     :remove(leaver) => @remove_computer(edit tx, leaver, @bench_of(name))
     :start => @start(edit tx, @bench_of(name))
-    :say(message) => @say(edit tx, name, message, in_transit, Clock.monotonic())
+    :say(message) => @say(edit tx, name, message, Clock.monotonic())
     :ask(:hint) => @give_hint(edit tx, name)
     :ask(question) => @answer(edit tx, name, question)
     :make(move) => @make_move(edit tx, name, move)

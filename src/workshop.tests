@@ -8,7 +8,7 @@ pub fn session_of(name: Str) -> Session {
 }
 
 pub fn connect(name: Str) {
-  _ = shared_state.change(Shared, (shop, tx) => shop.enter(edit tx, name))
+  _ = shared_state.change(Shared, (shop, tx) => shop.enter(edit tx, name, socket: none))
 }
 
 pub fn end_session(session: Session) {
@@ -22,14 +22,10 @@ pub fn key_of(name: Str) -> Text? {
 }
 
 pub fn return_with(name: Str, given: Str) -> Session {
-  shared_state.change(Shared, (shop, tx) => shop.come_back(edit tx, name, given))
+  shared_state.change(Shared, (shop, tx) => shop.come_back(edit tx, name, given, socket: none))
 }
 
-pub fn run_command(session: Session, asked: Command) {
-  shared_state.change(Shared, (shop, tx) => shop.run(edit tx, session, asked))
-}
-
-pub fn run_line(name: Str, line: Str) { run_command(session_of(name), command.parse(line)) }
+pub fn run_line(name: Str, line: Str) { carry_out(session_of(name), command.parse(line)) }
 
 pub fn refusal_of(name: Str, line: Str) -> Refused? {
   run_line(name, line) catch e { return e }
@@ -42,7 +38,7 @@ fn send_news(name: Str, news: Str) {
 
 pub fn heard_by(name: Str) -> Text {
   session = session_of(name)
-  text = shared_state.change(Shared, (shop, _) => shop.take_outbox(session)).text
+  text = shared_state.change(Shared, (shop, _) => shop.take_delivery(session)).text
   shared_state.change(Shared, (shop, _) => shop.note_written(session))
   text
 }
@@ -63,10 +59,7 @@ pub fn turn_end_at_oak() -> MonotonicTime? {
 }
 
 pub fn row_count() -> Int {
-  shared_state.read(
-    Shared,
-    shop => shop.people.size() + shop.benches.size() + shop.outboxes.size() + shop.sockets.size(),
-  )
+  shared_state.read(Shared, shop => shop.people.size() + shop.benches.size() + shop.outboxes.size())
 }
 
 // Does for oak what the clock would, if it had found that bench late at this time.

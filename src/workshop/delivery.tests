@@ -6,7 +6,7 @@ test "64 KB of messages may wait for a player, and nothing follows the goodbye"
   for message in [backlog, "y", "z", "unheard"] { send_news("ann", message) }
 
   session = session_of("ann")
-  outbox = shared_state.change(Shared, (shop, _) => shop.take_outbox(session))
-  expect outbox.text.strip_prefix(backlog) == "\ny\nYou fell too far behind. Goodbye.\n"
-  expect outbox.is_last
+  delivery = shared_state.change(Shared, (shop, _) => shop.take_delivery(session))
+  expect delivery.text.strip_prefix(backlog) == "\ny\nYou fell too far behind. Goodbye.\n"
+  expect delivery.is_last
 }

@@ -11,7 +11,7 @@ import ../model
 import ../referee
 import ../workshop {
   Session, Shared, check_clock_at, end_session, game_at_oak, gather, heard_by, key_of, return_with,
-  row_count, run_command, run_line, session_of, turn_end_at_oak,
+  row_count, run_line, session_of, turn_end_at_oak,
 }
 
 const model_turn_time = 5s
@@ -69,9 +69,9 @@ fn Seating.use_replaced(edit self, edit rng: random.Rng) {
   if @replaced.is_empty() { return }
   session = @replaced.remove(rng.below(@replaced.size))
   asked = command.parse(["pass", "leave", "quit"][rng.below(3)])
-  run_command(session, asked)
-  outbox = shared_state.change(Shared, (shop, _) => shop.take_outbox(session))
-  expect outbox.is_last and outbox.text.ends_with("from somewhere else. Goodbye.\n")
+  workshop.carry_out(session, asked)
+  delivery = shared_state.change(Shared, (shop, _) => shop.take_delivery(session))
+  expect delivery.is_last and delivery.text.ends_with("from somewhere else. Goodbye.\n")
   end_session(session)
 }
 
@@ -80,7 +80,7 @@ fn Seating.take_turn(edit self, mover: Size) {
   listed = model.entries("{referee.answer(@game, mover, :reach)}\n")
   move: Move = if listed.first() is some(entry) { :go_to(entry.square) } else { :pass }
   session = session_of(@seats[mover].name)
-  run_command(session, :make(move))
+  workshop.carry_out(session, :make(move))
   _ = referee.make(edit @game, mover, move)
   @turn_ends = Clock.monotonic() + model_turn_time
 }

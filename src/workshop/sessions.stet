@@ -19,21 +19,28 @@ type Person {
   returns: Window = Window.new(),
 }
 
-pub fn Workshop.enter(edit self, edit tx: Tx, name: Str) -> Session fails Refused {
+pub fn Workshop.enter(edit self, edit tx: Tx, name: Str, socket: net.ConnId?) -> Session
+    fails Refused {
   // A name alone never gets a player who's there already, even one who's away.
   claim fails == (old @people).has(name)
   claim if fails { identical(self, old self) }
   claim @leaves_other_people(old self, name)
 
   if @people.has(name) { fail Refused { reason: "that name is taken. Try another" } }
-  session = @open_session(name)
+  session = @open_session(name, socket)
   @people.put(name, Person { presence: :connected(session.id) })
   @tell(edit tx, name, "Hello, {name}. Type rules, help, or join NAME to go to a bench.")
   session
 }
 
 // Gives a player's robot to a new connection, and takes it from any that still has it.
-pub fn Workshop.come_back(edit self, edit tx: Tx, name: Str, given: Str) -> Session fails Refused {
+pub fn Workshop.come_back(
+  edit self,
+  edit tx: Tx,
+  name: Str,
+  given: Str,
+  socket: net.ConnId?,
+) -> Session fails Refused {
   // It takes that player's own key, and any other changes nothing.
   claim if not (old self).has_key(name, given) { fails and identical(self, old self) }
 
@@ -53,7 +60,7 @@ pub fn Workshop.come_back(edit self, edit tx: Tx, name: Str, given: Str) -> Sess
   }
 
   count_arrival(edit @people.at_to_edit(name).returns)
-  session = @open_session(name)
+  session = @open_session(name, socket)
   edit player = @people.at_to_edit(name)
   bench_name = copy player.bench else panic("a player with a key is at a bench")
   if replace(edit player.presence, :connected(session.id)) is :connected(earlier) {
@@ -83,14 +90,13 @@ fn Workshop.give_key(edit self, edit tx: Tx, name: Str) {
 pub fn Workshop.exit(edit self, edit tx: Tx, session: Session) {
   // The end of one that has been taken over is nothing to any player or bench.
   claim if (old @people).get(session.name)?.presence != :connected(session.id) {
-    identical(self, Workshop { ..old self, outboxes: @outboxes, sockets: @sockets })
+    identical(self, Workshop { ..old self, outboxes: @outboxes })
   }
 
   // Being cut off touches no game and no clock.
   claim if (old self).has_working_robot(session.name) { identical(@benches, old @benches) }
 
   @outboxes.remove(session.id)
-  @sockets.remove(session.id)
   if not @is_in_control(session) { return }
   name = session.name
   bench_name = copy @people.at(name).bench else return @people.remove(name)
@@ -103,10 +109,10 @@ pub fn Workshop.exit(edit self, edit tx: Tx, session: Session) {
   }
 }
 
-fn Workshop.open_session(edit self, name: Str) -> Session {
+fn Workshop.open_session(edit self, name: Str, socket: net.ConnId?) -> Session {
   id = @next_session
   @next_session += 1
-  @outboxes.put(id, Outbox {})
+  @outboxes.put(id, Outbox.new(socket))
   Session { name, id }
 }
 

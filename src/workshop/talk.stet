@@ -1,36 +1,8 @@
 // What people say to the others at their bench.
 part of workshop
 
-// A player misses talk while more than this is waiting for them, which leaves room for other news.
-const max_backlog_for_talk = 32 << 10
-const missed_talk_notice = "You're too far behind, and are missing some talk."
-
-// How many bytes each of these sessions' sockets has yet to deliver.
-pub type InTransit = Map<SessionId, Int>
-
-// A socket accepts megabytes before its outbox starts to fill, and by then a slow reader's writes
-// would time out. A change can't ask the network, so this comes just before it.
-pub fn in_transit_at_bench(session: Session) -> InTransit {
-  sockets = shared_state.read(Shared, shop => shop.sockets_at_bench(session))
-  Map.of(sockets, ((id, socket)) => (id, Net.unacked_bytes(socket)))
-}
-
-fn Workshop.sockets_at_bench(self, session: Session) -> List<(SessionId, net.ConnId)> {
-  bench = @benches.at(@people.get(session.name)?.bench else return [])
-  bench.people().filter_map(name => {
-    :connected(id) = @people.at(name).presence else return none
-    (id, try @sockets.get(id))
-  })
-}
-
-fn Workshop.say(
-  edit self,
-  edit tx: Tx,
-  name: Str,
-  message: Message,
-  in_transit: InTransit,
-  now: MonotonicTime,
-) fails Refused {
+fn Workshop.say(edit self, edit tx: Tx, name: Str, message: Message, now: MonotonicTime)
+    fails Refused {
   // At a bench, only the speaker's own count gets a message refused, so nobody can silence them.
   claim if (old @people).get(name)?.bench is some(at) and (old @benches).get(at) is some(bench) {
     succeeds == (bench.pace.charges(name, now) < 5)
@@ -48,52 +20,68 @@ fn Workshop.say(
   // that they missed it.
   claim every id: SessionId {
     if @outboxes.get(id) is some(outbox) and (old @outboxes).get(id) != outbox {
-      outbox.is_last
-        or outbox.text.ends_with("{name} says: {message}\n")
-        or outbox.text.ends_with("{missed_talk_notice}\n")
+      outbox.ends_with_talk("{name} says: {message}")
     }
   }
 
   bench_name = @bench_of(name)
-  var talk = @benches.at(bench_name).pace
-  if not talk.try_say(name, now) {
+  var counted = @benches.at(bench_name).pace
+  if not counted.try_say(name, now) {
     fail Refused { reason: "too much talk. Try again in a few seconds" }
   }
 
-  @benches.at_to_edit(bench_name).pace = talk
+  @benches.at_to_edit(bench_name).pace = counted
   line = "{name} says: {message}"
   spec before = self
   for hearer in @benches.at(bench_name).people() {
     invariant every id: SessionId {
       @outboxes.get(id) == before.outboxes.get(id)
         or (before.is_seated_with(id, name)
-          and @outboxes.get(id) is some(outbox)
-          and outbox.ends_with_talk(line))
+          and @outboxes.get(id) is some(sent)
+          and sent.ends_with_talk(line))
     }
 
     :connected(id) = @people.at(hearer).presence else continue
-    if hearer == name {
-      @post(edit tx, id, line)
-    } else {
-      @post_talk(edit tx, id, line, in_transit.get(id) else 0)
+    edit outbox = @outboxes.at_to_edit(id)
+    if hearer == name { outbox.post(line) } else { outbox.post_talk(line) }
+    wake_connection(edit tx, id)
+  }
+}
+
+// Whether someone misses a message depends on their backlog, and much of that can be in their
+// socket, which accepts megabytes. A change can't ask the network, so this runs just before a
+// `say`.
+fn measure_hearers_sockets(speaker: Session) {
+  for (id, socket, known) in shared_state.read(Shared, shop => shop.hearers_sockets(speaker)) {
+    bytes = Net.unacked_bytes(socket)
+
+    // A change would copy the whole outbox.
+    if bytes != known {
+      shared_state.change(Shared, (shop, _) => shop.note_in_transit(id, bytes))
     }
   }
 }
 
-// Someone who's far behind misses it, and is told so the first time.
-fn Workshop.post_talk(edit self, edit tx: Tx, id: SessionId, line: Str, in_transit: Int) {
-  edit outbox = @outboxes.at_to_edit(id)
-  is_far_behind = outbox.text.size + outbox.unwritten + in_transit > max_backlog_for_talk
-  was_told = replace(edit outbox.is_missing_talk, is_far_behind)
-  if not is_far_behind {
-    @post(edit tx, id, line)
-  } else if not was_told {
-    @post(edit tx, id, missed_talk_notice)
-  }
+// Returns the session and socket of each other person at this bench, and its last measurement.
+fn Workshop.hearers_sockets(self, speaker: Session) -> List<(SessionId, net.ConnId, Int)> {
+  bench = @benches.at(@people.get(speaker.name)?.bench else return [])
+  bench.people().filter_map(name => {
+    :connected(id) = @people.at(name).presence else return none
+    outbox = @outboxes.at(id)
+    if name == speaker.name { none } else { (id, try outbox.socket, outbox.in_transit) }
+  })
 }
 
-spec fn Outbox.ends_with_talk(self, line: Str) -> Bool {
-  @is_last or @text.ends_with("{line}\n") or @text.ends_with("{missed_talk_notice}\n")
+fn Workshop.note_in_transit(edit self, id: SessionId, bytes: Int) {
+  // Measuring sends nobody anything, and changes no game, no clock and no player.
+  claim identical(self, Workshop { ..old self, outboxes: @outboxes })
+  claim every each: SessionId {
+    now = @outboxes.get(each)
+    was = (old @outboxes).get(each)
+    now?.queued == was?.queued and now?.is_last == was?.is_last
+  }
+
+  @outboxes.at_to_edit(id).note_in_transit(bytes)
 }
 
 spec fn Workshop.is_seated_with(self, id: SessionId, name: Str) -> Bool {
@@ -102,7 +90,7 @@ spec fn Workshop.is_seated_with(self, id: SessionId, name: Str) -> Bool {
     and any seated in bench.seats { @people.get(seated)?.presence == :connected(id) }
 }
 
-spec fn Workshop.leaves_benches_but_for_talk(self, was: Workshop) -> Bool {
+spec fn Workshop.leaves_benches_but_for_pace(self, was: Workshop) -> Bool {
   every name: Text {
     match (@benches.get(name), was.benches.get(name)) {
       (some(now), some(before)) => identical(now, Bench { ..before, pace: now.pace })

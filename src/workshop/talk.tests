@@ -2,7 +2,6 @@ test "someone misses others' talk just while over 32 KB is waiting for them, whe
     with Shared = new(3m) {
   gather(["ann", "bob", "cy"])
   for name in ["ann", "bob", "cy"] { _ = heard_by(name) }
-  ann = session_of("ann")
   cy = session_of("cy")
   notice = "You're too far behind, and are missing some talk.\n"
 
@@ -11,11 +10,12 @@ test "someone misses others' talk just while over 32 KB is waiting for them, whe
   backlog = "x".repeat(15 * 1024 - 1)
   shared_state.change(Shared, (shop, tx) => {
     shop.tell(edit tx, "cy", backlog)
-    _ = shop.take_outbox(cy)
+    _ = shop.take_delivery(cy)
     shop.tell(edit tx, "cy", backlog)
-    shop.run(edit tx, ann, command.parse("say one"), Map.of_pairs([(cy.id, 2048 + excess)]))
+    shop.note_in_transit(cy.id, 2048 + excess)
   })
 
+  run_line("ann", "say one")
   expect heard_by("cy") == "{backlog}\n{if excess == 0 { "ann says: one\n" } else { notice }}"
   expect heard_by("bob") == "ann says: one\n"
 }
