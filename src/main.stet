@@ -7,7 +7,7 @@ import net
 import tasks
 import server/listener
 import ./capacity
-import ./talk
+import ./connection
 import ./workshop { Shared }
 
 data Options is cli.Cli {
@@ -22,7 +22,7 @@ fn main() {
     fail cli.invalid("next-arm", "--turn-time has to be at least 1s")
   }
 
-  options = talk.options(turn_time)
+  options = connection.options(turn_time)
   limit = capacity.limit(options.effective_max_connections())
   with Shared = workshop.new(turn_time) {
     has_listened = listener.serve(
@@ -30,8 +30,8 @@ fn main() {
       address.port,
       options,
       port => Console.line("listening on {address.line_with_port(port)}"),
-      connection => talk.handle_connection(edit connection, limit),
-      talk.send_goodbye,
+      accepted => connection.handle(edit accepted, limit),
+      connection.send_goodbye,
       background: workshop.keep_games_going,
     )
     if not has_listened { tasks.quit(1) }

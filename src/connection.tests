@@ -9,7 +9,7 @@ fn serve() -> u8 {
     scenarios.port,
     options(3m),
     _ => {},
-    connection => handle_connection(edit connection, capacity.limit(100)),
+    connection => handle(edit connection, capacity.limit(100)),
     send_goodbye,
   )
   0

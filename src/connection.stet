@@ -27,7 +27,7 @@ fn see_out(session: Session) {
   shared_state.change(Shared, (shop, tx) => shop.exit(edit tx, session))
 }
 
-pub fn handle_connection(edit connection: listener.Connection, limit: Headcount) {
+pub fn handle(edit connection: listener.Connection, limit: Headcount) {
   guest = greet(edit connection, limit)
   session = guest.session
   var last_heard = Clock.monotonic(), typed = List<u8>()
@@ -135,7 +135,7 @@ fn sign_in(line: Str, socket: net.ConnId) -> Session fails Refused {
   })
 }
 
-// The listener calls this whenever a connection ends, unless handle_connection returned normally.
+// The listener calls this whenever a connection ends, unless handle returned normally.
 pub fn send_goodbye(socket: net.Conn, reason: listener.EndReason) {
   message = match reason {
     :full => "The workshop is full. Try again later.\n"
