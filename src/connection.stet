@@ -10,6 +10,10 @@ import ./workshop { Session, Shared }
 
 const max_line_size = 256
 
+// A line that's cut to this size is still too long, even if its last byte is then dropped as the CR
+// of a CR LF.
+const max_kept_size = max_line_size + "x\r".size
+
 pub fn options(turn_time: Duration) -> listener.Options {
   listener.Options {
     idle_timeout: 1h + turn_time * 7,
@@ -38,11 +42,11 @@ pub fn handle(edit connection: listener.Connection, limit: Headcount) {
     connection.mark_idle()
     if not wait_for_input(edit connection, session, last_heard) { continue }
     last_heard = Clock.monotonic()
-    line = read_more(edit connection, edit typed) else continue
-    if line.size > max_line_size {
-      refuse(session, Refused { reason: command.message_rule })
-    } else if not line.trim().is_empty() {
-      answer(session, line.utf8_lossy())
+    {
+      line = read_more(edit connection, edit typed) else continue
+      if not line.trim().is_empty() { workshop.carry_out(session, command.parse(line)) }
+    } catch Refused(refused) {
+      shared_state.change(Shared, (shop, tx) => shop.refuse(edit tx, session, refused))
     }
 
     // A burst of lines mustn't hold up other connections.
@@ -81,32 +85,25 @@ fn wait_for_input(
   }
 }
 
-// Adds what has arrived of a line to `typed`, and returns the line if it has ended. Of a long one,
-// it keeps just enough to show that it's too long.
+// Adds what has arrived of a line to `typed`, and returns the line if it has ended. A line that's
+// too long ends the connection at once, unless it's a `say`, which is only refused when it ends.
 //
 // This never waits for the rest, which would hold back news. Nor does it leave part of a line with
 // the listener, which closes such connections when other people have made memory short.
-fn read_more(edit connection: listener.Connection, edit typed: List<u8>) -> List<u8>? {
+fn read_more(edit connection: listener.Connection, edit typed: List<u8>) -> Text?
+    fails listener.EndReason | Refused {
   piece = connection.read_some(connection.buffered().find_or_end('\n') + 1)
-  typed.extend(piece.cut('\n').0.first_items(max_line_size + 2 - typed.size))
+  typed.extend(piece.cut('\n').0.first_items(max_kept_size - typed.size))
   line = copy (typed.strip_suffix("\r") else typed)
-
-  // A long message is only refused, where any other long line ends the connection.
-  if line.size > max_line_size and command.after_say(line[..max_line_size].utf8_lossy()) is none {
+  is_too_long = line.size > max_line_size
+  if is_too_long and command.after_say(line[..max_line_size].utf8_lossy()) is none {
     fail listener.EndReason.too_long
   }
 
   if not piece.ends_with("\n") { return none }
   typed.clear()
-  line
-}
-
-fn answer(session: Session, line: Str) {
-  workshop.carry_out(session, command.parse(line)) catch e { refuse(session, e) }
-}
-
-fn refuse(session: Session, refused: Refused) {
-  shared_state.change(Shared, (shop, tx) => shop.refuse(edit tx, session, refused))
+  if is_too_long { fail Refused { reason: command.message_rule } }
+  line.utf8_lossy()
 }
 
 fn greet(edit connection: listener.Connection, limit: Headcount) -> Guest {

@@ -19,6 +19,7 @@ test "a typing mistake keeps the connection, and an endless line doesn't" {
   with_server(() => {
     enter("ann")
     expect send("ann", "\n  \njion oak\n") == "No: that isn't a command. Type help for a list.\n"
+    expect send("ann", "\u{a0}\n") == "No: that isn't a command. Type help for a list.\n"
     expect send("ann", "help\n").contains("join NAME")
     reply = write_bytes("ann", "x".repeat(300), 1s)
     expect reply.bytes() == "That line was too long. Goodbye.\n"
