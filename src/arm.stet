@@ -25,10 +25,7 @@ pub fn Part.is_segment(self) -> Bool { @longest > 0 }
 
 // The parts are listed from the shoulder to the tip.
 pub type Arm { pub readonly parts: List<Part> }
-  // Every arm ends in a gripper, however it was made.
-  claim @parts.last() == :gripper
-  claim @parts.size <= max_parts
-  // So any Arm can be fitted, by a robot that has its parts.
+  // However it was made, an arm ends in a gripper, and can be fitted by a robot that has its parts.
   claim is_well_made(@parts)
 
 pub type Flaw = no_gripper | gripper_before_tip | no_segment | idle_hinge | too_many_parts

@@ -127,6 +127,15 @@ pub spec fn Game.has_awarded(self, was: Game, seat: Size, taken: Square) -> Bool
   }
 }
 
+// Says that this robot has had its turn for the round, and that its arm has worn by one.
+pub spec fn Game.has_used_turn(self, was: Game, seat: Size) -> Bool {
+  now = @robots[seat]
+  before = was.robots[seat]
+  now.arm == before.arm
+    and now.turns_left == before.turns_left - 1
+    and (@round != was.round or not @to_move.has(seat))
+}
+
 spec fn are_apart(robots: [Robot]) -> Bool {
   every a in 0..robots.size {
     every b in 0..robots.size {
@@ -239,11 +248,12 @@ pub fn Game.leaders(self) -> List<Robot> {
 
 // Returns the squares that the other robots' arms cover.
 pub fn Game.in_the_way_of(self, seat: Size) -> List<Square> {
+  claim result == covered_by_rivals(@robots, seat)
+
+  // This follows from that, and is here as a step: `path_for` needs it to show that arms are apart.
   claim every other, robot in @robots {
     other == seat or every square in robot.covered { result.has(square) }
   }
-
-  claim result == covered_by_rivals(@robots, seat)
 
   var squares = List<Square>()
   for other, robot in @robots {
@@ -257,40 +267,26 @@ pub fn Game.in_the_way_of(self, seat: Size) -> List<Square> {
 // next turn.
 pub fn Game.pick_up(edit self, seat: Size, settings: [Setting]) -> Haul
     fails Refusal | WrongSettings | Collision {
-  claim if fails { identical(self, old self) }
-  claim if succeeds {
-    (old self).turn() == seat and (old @robots)[seat].is_working()
-  }
-
-  // Every fair take is accepted, and no other.
+  // Every fair take is accepted, and no other. One that's refused changes nothing.
   claim succeeds
     == ((old self).turn() == seat
       and (old self).route(seat, settings) returns path
       and (old self).has_something_at(path[path.size - 1]))
+  claim if fails { identical(self, old self) }
 
-  // What's taken lay on the square where the arm ends.
-  claim if succeeds {
-    path = (old self).route(seat, settings)
-    tip = path[path.size - 1]
-    match result {
-      :part(part) => (old @loose_parts).get(tip) == part
-      :prize(prize, points) =>
-        (old @prizes).get(tip) == prize and points == worth_in(old @round, prize)
-    }
-  }
-
-  // The arm stays on those squares, so they're the ones that other arms are kept off.
+  // The arm stays just where it was set, so those are the squares that other arms are kept off.
   claim if succeeds and @robots[seat].is_working() {
     @robots[seat].covered == (old self).route(seat, settings)[1..]
   }
 
-  // The robot gets that one thing, and its arm wears by a turn.
+  // The robot gets what lay on the square where the arm ends, and that's what is returned.
   claim if succeeds {
-    was = (old @robots)[seat]
-    now = @robots[seat]
-    now.turns_left == was.turns_left - 1 and match result {
-      :part(part) => now.tray == was.tray + [part] and now.points == was.points
-      :prize(_, points) => now.tray == was.tray and now.points == was.points + points
+    path = (old self).route(seat, settings)
+    tip = path[path.size - 1]
+    @has_awarded(old self, seat, tip) and match result {
+      :part(part) => (old @loose_parts).get(tip) == part
+      :prize(prize, points) =>
+        (old @prizes).get(tip) == prize and points == worth_in(old @round, prize)
     }
   }
 
@@ -300,10 +296,8 @@ pub fn Game.pick_up(edit self, seat: Size, settings: [Setting]) -> Haul
   }
 
   claim leaves_rivals(@robots, old @robots, seat)
-  claim if succeeds { @robots[seat].arm == (old @robots)[seat].arm }
 
-  // That was its turn for this round.
-  claim if succeeds and @round == old @round { not @to_move.has(seat) }
+  claim if succeeds { @has_used_turn(old self, seat) }
 
   if @turn() != seat { fail Refusal.not_your_turn }
   path = @path_for(seat, settings)
@@ -382,22 +376,20 @@ pub fn Robot.missing(self, parts: [Part]) -> List<Part> {
 
 // Replaces the robot's arm with one that's assembled from its tray. It's still its turn afterward.
 pub fn Game.fit(edit self, seat: Size, parts: [Part]) fails Refusal | Flaw {
+  // Every fair fitting is accepted, and no other. One that's refused changes nothing.
+  claim succeeds == ((old self).turn() == seat and (old @robots)[seat].can_build(parts))
   claim if fails { identical(self, old self) }
+
+  // This is SPEC.md's own rule, which has to hold whatever `can_build` comes to say.
   claim if not parts.has(:gripper) { fails }
 
-  // It's fitted on the robot's own turn, and so before the old arm has worn out.
+  // The new arm is made of those parts, and starts folded, with its whole life ahead.
   claim if succeeds {
-    (old self).turn() == seat and (old @robots)[seat].is_working()
+    now = @robots[seat]
+    now.arm.parts == parts and now.covered.is_empty() and now.turns_left == 14 - parts.size
   }
 
-  // Every fair fitting is accepted, and the new arm starts folded, with its whole life ahead.
-  claim succeeds == ((old self).turn() == seat and (old @robots)[seat].can_build(parts))
-  claim if succeeds {
-    @robots[seat].turns_left == 14 - parts.size and @robots[seat].covered.is_empty()
-  }
-
-  // The new arm is made of those parts, and they all come out of the robot's own tray.
-  claim if succeeds { @robots[seat].arm.parts == parts }
+  // They all come out of the robot's own tray.
   claim if succeeds {
     every kind: Part {
       number_of(kind, @robots[seat].tray) + number_of(kind, parts)
@@ -452,20 +444,18 @@ fn without(tray: [Part], parts: [Part]) -> List<Part> fails Refusal {
 
 // Folds the arm and takes nothing. That wears it as much as any other turn.
 pub fn Game.pass(edit self, seat: Size) fails Refusal {
+  // A pass is accepted just on the robot's turn. One that's refused changes nothing.
   claim succeeds == ((old self).turn() == seat)
-  claim if succeeds {
-    @robots[seat].turns_left == (old @robots)[seat].turns_left - 1
-  }
-
   claim if fails { identical(self, old self) }
 
+  // The robot gains nothing, and no square or other robot is touched.
   claim if succeeds {
     has_the_same(@robots[seat], (old @robots)[seat]) and @robots[seat].covered.is_empty()
   }
 
   claim leaves_rivals(@robots, old @robots, seat) and @leaves_squares(old self, none)
 
-  claim if succeeds and @round == old @round { not @to_move.has(seat) }
+  claim if succeeds { @has_used_turn(old self, seat) }
 
   if @turn() != seat { fail Refusal.not_your_turn }
   @robots[seat].covered = []
