@@ -1,5 +1,5 @@
 // Carries out a player's questions and moves in a game, and puts what happens into words.
-import ./arm { Arm, Flaw }
+import ./arm { Arm, Flaw, Part }
 import ./command { Move, Question, Refused }
 import ./computer { Choice }
 import ./design
@@ -74,10 +74,13 @@ fn why_fit(state: Game, next: Arm) -> Text {
 
 // Returns the news for everyone at the bench.
 pub fn make(edit state: Game, seat: Size, move: Move) -> Text fails Refused {
-  claim if fails { identical(state, old state) }
+  // Only the robot whose turn it is can move. No move touches its rivals, and one that's refused
+  // changes nothing at all.
   claim if succeeds { (old state).turn() == seat }
+  claim game.leaves_rivals(state.robots, (old state).robots, seat)
+  claim if fails { identical(state, old state) }
 
-  // On a robot's turn, it can take whatever is listed for it, by its settings or by its square.
+  // On its turn, a robot can take whatever is listed for it, by its settings or by its square.
   claim every way: Reach {
     if (old state).turn() == seat
         and is_open(old state, seat, (old state).robots[seat].arm, way)
@@ -89,60 +92,23 @@ pub fn make(edit state: Game, seat: Size, move: Move) -> Text fails Refused {
   // Nor is any move refused that `computer.choose` could come up with.
   claim if (old state).turn() == seat and computer.is_fair(old state, seat, move) { succeeds }
 
-  // The move that's made is the one that was asked for.
+  // A take is from the square that was asked for. If it's by settings, the arm goes just that way.
+  claim if succeeds and move is :go_to(square) { has_taken(state, old state, seat, square) }
   claim if succeeds and move is :set_joints(settings) {
     path = (old state).route(seat, settings)
     robot = state.robots[seat]
-    (old state).has_something_at(path[path.size - 1])
-      and state.leaves_squares(old state, path.last())
+    has_taken(state, old state, seat, path[path.size - 1])
       and (not robot.is_working() or robot.covered == path[1..])
   }
 
+  // A fitting or a pass is accepted just when it's fair.
   claim if move is :fit(parts) {
     succeeds == ((old state).turn() == seat and (old state).robots[seat].can_build(parts))
-      and (fails or state.robots[seat].arm.parts == parts)
+      and (fails or has_fitted(state, old state, seat, parts))
   }
 
   claim if move is :pass {
-    succeeds == ((old state).turn() == seat) and state.leaves_squares(old state, none)
-  }
-
-  // A take by a square's name takes from that square.
-  claim if succeeds and move is :go_to(square) {
-    (old state).has_something_at(square) and state.leaves_squares(old state, square)
-  }
-
-  // It's one move, by one robot. A take or a pass uses up its turn and wears its arm by one.
-  claim game.leaves_rivals(state.robots, (old state).robots, seat)
-  claim if succeeds and move is not :fit(_) {
-    was = (old state).robots[seat]
-    now = state.robots[seat]
-    now.arm == was.arm
-      and now.turns_left == was.turns_left - 1
-      and (state.round != (old state).round or not state.to_move.has(seat))
-  }
-
-  // A fitting leaves the robot its turn, and the new arm its whole life.
-  claim if succeeds and move is :fit(parts) {
-    state.round == (old state).round
-      and state.to_move == (old state).to_move
-      and state.robots[seat].turns_left == 14 - parts.size
-      and state.leaves_squares(old state, none)
-  }
-
-  // The robot gains what lay on the square that it took from, and nothing by any other move.
-  claim if succeeds {
-    was = (old state).robots[seat]
-    now = state.robots[seat]
-    match move {
-      :set_joints(settings) => {
-        path = (old state).route(seat, settings)
-        state.has_awarded(old state, seat, path[path.size - 1])
-      }
-      :go_to(square) => state.has_awarded(old state, seat, square)
-      :fit(_) => now.points == was.points
-      :pass => now.points == was.points and now.tray == was.tray
-    }
+    succeeds == ((old state).turn() == seat) and (fails or has_passed(state, old state, seat))
   }
 
   check_is_working(state.robots[seat])
@@ -167,6 +133,34 @@ pub fn make(edit state: Game, seat: Size, move: Move) -> Text fails Refused {
   if not robot.is_working() { news.add("\n{robot.name}'s arm has worn out.") }
   if state.shift() != shift { news.add("\n{new_shift(state)}") }
   news
+}
+
+// What lay on this square has left it for the robot, which has used its turn.
+spec fn has_taken(now: Game, was: Game, seat: Size, square: Square) -> Bool {
+  was.has_something_at(square)
+    and now.leaves_squares(was, square)
+    and now.has_awarded(was, seat, square)
+    and now.has_used_turn(was, seat)
+}
+
+// The robot has this arm, with its whole life ahead. It has gained no points, and it's still its
+// turn.
+spec fn has_fitted(now: Game, was: Game, seat: Size, parts: [Part]) -> Bool {
+  robot = now.robots[seat]
+  robot.arm.parts == parts
+    and robot.turns_left == 14 - parts.size
+    and robot.points == was.robots[seat].points
+    and now.leaves_squares(was, none)
+    and now.round == was.round
+    and now.to_move == was.to_move
+}
+
+// The robot has used its turn, and gained nothing.
+spec fn has_passed(now: Game, was: Game, seat: Size) -> Bool {
+  now.robots[seat].points == was.robots[seat].points
+    and now.robots[seat].tray == was.robots[seat].tray
+    and now.leaves_squares(was, none)
+    and now.has_used_turn(was, seat)
 }
 
 fn carry_out(edit state: Game, seat: Size, move: Move) -> Text {
