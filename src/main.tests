@@ -1,6 +1,28 @@
 // Scenes about the program as a whole. Those in scenes/ have a file for each topic.
 import server/scenarios { checkpoint, send_sigterm }
-import ./scenes/steps { enter, receive, send, with_server }
+import ./scenes/steps { ann_to_move, enter, receive, send, welcome, with_server }
+
+test "the first game in README.md runs as shown, whichever bench is dealt" with scenarios {
+  with_server(() => {
+    expect receive("ann") == welcome
+    expect send("ann", "ann\n") == "Hello, ann. Type rules, help, or join NAME to go to a bench.\n"
+    for _ in 0..20 {
+      expect send("ann", "join oak\n")
+        == "ann joins bench oak. Here now: ann.\nWait for another player, or type add easy or add hard.\n"
+      expect send("ann", "add easy\n")
+        == "easy-1 joins bench oak. Here now: ann, easy-1.\nType start when you're ready.\n"
+      opening = send("ann", "start\n")
+      expect opening.starts_with("The game begins. You have 180s for each turn.\n")
+      expect opening.ends_with(ann_to_move)
+      expect send("ann", "plan 1 H 4 G\n")
+        .starts_with("You still need 1 4 H G.\nThat arm would last 10 turns.\n")
+      advice = send("ann", "hint\n").lines()[0]
+      expect advice.starts_with("Hint: take ")
+      expect send("ann", "{advice.trim_prefix("Hint: ")}\n").ends_with(ann_to_move)
+      _ = send("ann", "leave\n")
+    }
+  })
+}
 
 test "a shutdown doesn't wait for an idle player" with scenarios {
   with_server(() => {
