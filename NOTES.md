@@ -29,10 +29,10 @@ These are the ones that SPEC.md, README.md and the rules of play in src/rules.tx
 - Two robots face each other. Three take the bottom, left and top, and the spare stand is a post.
 - A new bench is random but the same from every side, and each starting arm can reach at least two
   grippers, two hinges and two sliders.
-- The first to join moves first, and in a rematch the next player who's still there does. When a
-  shift begins, robots that are level on points swap places in the order, so one may move twice
-  running.
-- Passing and fitting both fold the arm out of the way. Spare parts stay in the tray after a fitting.
+- A rematch begins with the next player who's still there. When a shift begins, robots that are
+  level on points swap places in the order, so one may move twice running.
+- An arm needs at least one rod or slider. Spare parts stay in the tray after a fitting.
+- Passing and fitting both fold the arm out of the way.
 - A robot passes when its time runs out, even on its arm's last turn. Fitting doesn't add time.
 - A robot that's out keeps its parts, and its arm blocks nobody. Its player can go on watching.
 - A player who leaves is out, and their points still count. The others play on, even if only one is
@@ -51,8 +51,9 @@ These are the ones that SPEC.md, README.md and the rules of play in src/rules.tx
 
 ### Keys and being away
 - A key is 10 random letters or digits, and is new for each player and game.
-- A player who's away keeps their name, and their game goes on even if everyone is away. When they
-  have to leave, it's after the pass that's made for them, or after the scores.
+- A player who's away keeps their name, and their game goes on even if everyone is away. A return
+  restarts their count of timeouts. When they have to leave, it's after the pass that's made for
+  them, or after the scores.
 - A player who returns is sent the bench and whose turn it is, or all that their own turn begins
   with. If their old connection was still open, the bench hears only that they're back.
 - At the name prompt, two words are a name and a key if that name is taken or the second word could
